@@ -1,0 +1,14 @@
+# Notes
+
+## Open questions about the spec
+- The spec has users pass the same comparison to each call, and doesn't say what happens if they don't, or if it isn't a valid order (`<=`, or `<` on keys that include NaN). We don't check, since that would take more comparisons than the spec allows. Such calls give unspecified answers, but still return.
+- "Whichever comes first" is read as: intersection is as cheap with the large operand first as with the small one first.
+
+## Rules that must always hold
+These are for a valid comparison that's the same in every call.
+1. Keys are always strictly ascending, so no key is there twice.
+2. A lookup finds what I put under that key, and changing one key never loses or alters another.
+3. Inserting a batch gives the same result as inserting its entries one by one.
+4. A range has every entry between its ends, and no other.
+5. An intersection has exactly the keys that a plain scan would find.
+6. Big data stays cheap. Lookups and a range's ends take logarithmic time, a batch costs its sort and one merge, and an intersection is at most linear in the smaller side and logarithmic in the larger, in either order.
