@@ -1,0 +1,41 @@
+// A slow and obvious map, written from the spec, for the other tests to compare with.
+import flatsorted { Entry }
+
+// There are few ranks, so that generated keys often collide.
+pub type Rank = Int where 0 <= it < 24
+
+// Only the rank is compared. The label shows which of two tied keys was kept.
+pub data Key { rank: Rank, label: u8 = 0 }
+
+pub fn by_rank(a: Key, b: Key) -> Bool { a.rank < b.rank }
+
+pub fn ascending(a: Int, b: Int) -> Bool { a < b }
+
+// Its result shows every value that was combined, and in what order.
+pub fn join(edit stored: Text, take added: Text) { stored = "({stored} {added})" }
+
+pub type Model { unsorted: List<Entry<Key, Text>> = [] }
+
+pub fn Model.new() -> Model { Model {} }
+
+pub fn Model.entries(self) -> List<Entry<Key, Text>> {
+  @unsorted.sorted_by(entry => entry.key.rank)
+}
+
+pub fn Model.get(self, key: Key) -> Text? {
+  @unsorted.first_where(entry => entry.key.rank == key.rank)?.value
+}
+
+pub fn Model.insert(edit self, key: Key, value: Str) {
+  if edit @unsorted.first_where(entry => entry.key.rank == key.rank) is some(entry) {
+    entry.value = value
+  } else {
+    @unsorted.push(Entry { key, value })
+  }
+}
+
+pub fn Model.insert_joined(edit self, key: Key, value: Str) {
+  @insert(key, if @get(key) is some(stored) { "({stored} {value})" } else { value })
+}
+
+pub fn Model.remove(edit self, key: Key) { @unsorted.retain(entry => entry.key.rank != key.rank) }
