@@ -25,6 +25,28 @@ pub fn FlatMap.lower_bound(self, key: K, before: fn(K, K) -> Bool) -> Size {
   @entries.partition_point(entry => before(entry.key, key))
 }
 
+// Returns the position in `entries` of the first key that's after `key`, or else their size.
+pub fn FlatMap.upper_bound(self, key: K, before: fn(K, K) -> Bool) -> Size {
+  @entries.partition_point(entry => not before(key, entry.key))
+}
+
+// Borrows the entries from `low` up to but not including `high`. There are none if the ends are the
+// wrong way round.
+pub fn FlatMap.range(self, low: K, high: K, before: fn(K, K) -> Bool) -> [Entry<K, V>] {
+  from self
+
+  start = @lower_bound(low, before)
+  @entries[start..max(start, @lower_bound(high, before))]
+}
+
+// Like `range`, but includes `high`.
+pub fn FlatMap.range_inclusive(self, low: K, high: K, before: fn(K, K) -> Bool) -> [Entry<K, V>] {
+  from self
+
+  start = @lower_bound(low, before)
+  @entries[start..max(start, @upper_bound(high, before))]
+}
+
 // Returns the position of a key in `entries`.
 pub fn FlatMap.find(self, key: K, before: fn(K, K) -> Bool) -> Size? {
   at = @lower_bound(key, before)

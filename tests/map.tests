@@ -62,5 +62,27 @@ fn expect_same_lookups(map: FlatMap<Key, Text>, model: Model) {
     expect map.has(key, by_rank) == (model.get(key) is not none)
     expect map.find(key, by_rank) == entries.find_where(entry => entry.key.rank == rank)
     expect map.lower_bound(key, by_rank) == entries.count(entry => entry.key.rank < rank)
+    expect map.upper_bound(key, by_rank) == entries.count(entry => entry.key.rank <= rank)
   }
+}
+
+test "a range has the entries between its ends, for every small map" {
+  present = each(0..32)
+  low = each(-1..=5)
+  high = each(-1..=5)
+  var map = FlatMap<Int, Int>.new()
+  for key in 0..5 {
+    if (present >> key) & 1 == 1 { map.insert(key, key * 10, ascending) }
+  }
+
+  expect map.range(low, high, ascending) == map.entries.filter(entry => low <= entry.key < high)
+  expect map.range_inclusive(low, high, ascending)
+    == map.entries.filter(entry => low <= entry.key <= high)
+}
+
+test "an inclusive range reaches the largest key that there can be" {
+  var map = FlatMap<Int, Int>.new()
+  for key in [Int.min_value(), Int.max_value()] { map.insert(key, 0, ascending) }
+  expect map.range(Int.min_value(), Int.max_value(), ascending).size == 1
+  expect map.range_inclusive(Int.min_value(), Int.max_value(), ascending).size == 2
 }
