@@ -9,12 +9,21 @@ pub module
 
 must not panic
 
+import ./algorithms/merge
+
 pub data Entry<K, V> { key: K, value: V }
 
 // The entries are in strictly ascending order of key.
 pub type FlatMap<K, V> { pub readonly entries: List<Entry<K, V>> }
 
 pub fn FlatMap.new() -> FlatMap<K, V> { FlatMap { entries: [] } }
+
+// Makes a map of entries that are in any order. A repeated key gets its last value.
+pub fn FlatMap.of(take entries: List<Entry<K, V>>, before: fn(K, K) -> Bool) -> FlatMap<K, V> {
+  var map = FlatMap<K, V>.new()
+  map.insert_batch(entries, before)
+  map
+}
 
 pub fn FlatMap.size(self) -> Size { @entries.size }
 
@@ -94,6 +103,28 @@ pub fn FlatMap.insert_with(
   } else {
     @entries.insert(at, Entry { key, value })
   }
+}
+
+// Has the same result as calling `insert` on each entry in turn, for the price of sorting the batch
+// and one merge.
+pub fn FlatMap.insert_batch(edit self, take batch: List<Entry<K, V>>, before: fn(K, K) -> Bool) {
+  @insert_batch_with(batch, before, (edit stored, take added) => { stored = added })
+}
+
+// Has the same result as calling `insert_with` on each entry in turn. `combine` is called in order
+// of key, and for each key in the batch's order.
+pub fn FlatMap.insert_batch_with(
+  edit self,
+  take batch: List<Entry<K, V>>,
+  before: fn(K, K) -> Bool,
+  combine: fn(edit V, take V),
+) {
+  merge.insert_batch(
+    edit @entries,
+    batch,
+    (a, b) => before(a.key, b.key),
+    (edit stored, take added) => combine(edit stored.value, take added.value),
+  )
 }
 
 // Removes a key, which shifts all the later ones, and returns its value.

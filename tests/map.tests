@@ -1,4 +1,5 @@
 import flatsorted { Entry, FlatMap }
+import random
 import ./model { Key, Model, ascending, by_rank, join }
 
 test "an empty map has nothing to find or remove" {
@@ -23,7 +24,13 @@ test "the comparison decides the order" {
   expect map.entries.map(entry => entry.key) == [Int.max_value(), 0, Int.min_value()]
 }
 
-type Step = insert(Key, Text) | insert_joined(Key, Text) | edit_value(Key) | remove(Key)
+type Step =
+  | insert(Key, Text)
+  | insert_joined(Key, Text)
+  | insert_batch(List<Entry<Key, Text>>)
+  | insert_batch_joined(List<Entry<Key, Text>>)
+  | edit_value(Key)
+  | remove(Key)
 
 test "a map agrees with the model after every step" (steps: List<Step>) {
   var map = FlatMap<Key, Text>.new(), model = Model.new()
@@ -36,6 +43,14 @@ test "a map agrees with the model after every step" (steps: List<Step>) {
       :insert_joined(key, value) => {
         map.insert_with(key, value, by_rank, join)
         model.insert_joined(key, value)
+      }
+      :insert_batch(batch) => {
+        map.insert_batch(batch, by_rank)
+        for entry in batch { model.insert(entry.key, entry.value) }
+      }
+      :insert_batch_joined(batch) => {
+        map.insert_batch_with(batch, by_rank, join)
+        for entry in batch { model.insert_joined(entry.key, entry.value) }
       }
       :edit_value(key) => {
         if edit map.get(key, by_rank) is some(value) { value.add("!") }
@@ -85,4 +100,56 @@ test "an inclusive range reaches the largest key that there can be" {
   for key in [Int.min_value(), Int.max_value()] { map.insert(key, 0, ascending) }
   expect map.range(Int.min_value(), Int.max_value(), ascending).size == 1
   expect map.range_inclusive(Int.min_value(), Int.max_value(), ascending).size == 2
+}
+
+test "a batch's values are folded into the stored one, from left to right" {
+  var map = FlatMap.of([Entry<Int, Text> { key: 1, value: "a" }], ascending)
+  batch: List<Entry<Int, Text>> = [
+    Entry { key: 1, value: "b" },
+    Entry { key: 0, value: "x" },
+    Entry { key: 1, value: "c" },
+  ]
+  map.insert_batch_with(batch, ascending, join)
+  expect map.entries == [Entry { key: 0, value: "x" }, Entry { key: 1, value: "((a b) c)" }]
+}
+
+// Generated lists are short, and std sorts a short list in another way.
+test "long batches give the same map as single insertions" {
+  var rng = random.new(each(1, 2, 3))
+  key_count = each(5, 300, 100_000)
+  var batched = FlatMap<Int, Text>.new(), one_by_one = FlatMap<Int, Text>.new()
+  for size in [500, 1, 0, 2000, 30] {
+    batch = List.filled_by(size, i => Entry<Int, Text> { key: rng.below(key_count), value: "{i}" })
+    for entry in batch {
+      one_by_one.insert_with(entry.key, entry.value, ascending, join)
+    }
+
+    batched.insert_batch_with(batch, ascending, join)
+    expect batched.entries == one_by_one.entries
+  }
+}
+
+unique type Ticket { number: Int }
+
+fn by_number(a: Ticket, b: Ticket) -> Bool { a.number < b.number }
+
+test "keys and values needn't be copyable" {
+  tickets =
+    List.filled_by(4, i => Entry { key: Ticket { number: i % 2 }, value: Ticket { number: i } })
+  var map = FlatMap.of(tickets, by_number)
+  expect map.insert(Ticket { number: 1 }, Ticket { number: 9 }, by_number)?.number == 3
+  expect map.remove(Ticket { number: 0 }, by_number)?.number == 2
+  expect map.get(Ticket { number: 1 }, by_number)?.number == 9
+}
+
+test "keys can borrow from a text" {
+  text: Text = "to be or not to be"
+  var counts = FlatMap<Str, Int>.new()
+  counts.insert_batch_with(
+    text.words().map(word => Entry { key: word, value: 1 }),
+    (a, b) => a < b,
+    (edit count, take more) => { count += more },
+  )
+  expect counts.entries.map(entry => "{entry.key}={entry.value}").join(" ")
+    == "be=2 not=1 or=1 to=2"
 }
