@@ -1,0 +1,125 @@
+// The map.
+
+part of flatsorted
+
+pub data Entry<K, V> { key: K, value: V }
+
+// The entries are in strictly ascending order of key.
+pub type FlatMap<K, V> { pub readonly entries: List<Entry<K, V>> }
+
+pub fn FlatMap.new() -> FlatMap<K, V> { FlatMap { entries: [] } }
+
+// Makes a map of entries that are in any order. A repeated key gets its last value.
+pub fn FlatMap.of(take entries: List<Entry<K, V>>, before: fn(K, K) -> Bool) -> FlatMap<K, V> {
+  var map = FlatMap<K, V>.new()
+  map.insert_batch(entries, before)
+  map
+}
+
+pub fn FlatMap.size(self) -> Size { @entries.size }
+
+pub fn FlatMap.is_empty(self) -> Bool { @entries.is_empty() }
+
+// Returns the position in `entries` of the first key that isn't before `key`, or else their size.
+pub fn FlatMap.lower_bound(self, key: K, before: fn(K, K) -> Bool) -> Size {
+  @entries.partition_point(entry => before(entry.key, key))
+}
+
+// Returns the position in `entries` of the first key that's after `key`, or else their size.
+pub fn FlatMap.upper_bound(self, key: K, before: fn(K, K) -> Bool) -> Size {
+  @entries.partition_point(entry => not before(key, entry.key))
+}
+
+// Borrows the entries from `low` up to but not including `high`. There are none if the ends are the
+// wrong way round.
+pub fn FlatMap.range(self, low: K, high: K, before: fn(K, K) -> Bool) -> [Entry<K, V>] {
+  from self
+
+  start = @lower_bound(low, before)
+  @entries[start..max(start, @lower_bound(high, before))]
+}
+
+// Like `range`, but includes `high`.
+pub fn FlatMap.range_inclusive(self, low: K, high: K, before: fn(K, K) -> Bool) -> [Entry<K, V>] {
+  from self
+
+  start = @lower_bound(low, before)
+  @entries[start..max(start, @upper_bound(high, before))]
+}
+
+// Returns the position of a key in `entries`.
+pub fn FlatMap.find(self, key: K, before: fn(K, K) -> Bool) -> Size? {
+  at = @lower_bound(key, before)
+  if at < @entries.size and not before(key, @entries[at].key) { at } else { none }
+}
+
+pub fn FlatMap.has(self, key: K, before: fn(K, K) -> Bool) -> Bool {
+  @find(key, before) is not none
+}
+
+// Returns a key's value itself and not a copy, so it can be edited in place.
+pub fn FlatMap.get(self, key: K, before: fn(K, K) -> Bool) -> edit V? {
+  @entries[try @find(key, before)].value
+}
+
+// Adds an entry, which shifts all the later ones. If the key is already there, its value is
+// replaced and returned.
+pub fn FlatMap.insert(
+  edit self,
+  take key: K,
+  take value: V,
+  before: fn(K, K) -> Bool,
+) -> ignorable V? {
+  at = @lower_bound(key, before)
+  if at < @entries.size and not before(key, @entries[at].key) {
+    return replace(edit @entries[at].value, value)
+  }
+
+  @entries.insert(at, Entry { key, value })
+  none
+}
+
+// Like `insert`, but if the key is already there, `combine` folds the new value into the stored
+// one.
+pub fn FlatMap.insert_with(
+  edit self,
+  take key: K,
+  take value: V,
+  before: fn(K, K) -> Bool,
+  combine: fn(edit V, take V),
+) {
+  at = @lower_bound(key, before)
+  if at < @entries.size and not before(key, @entries[at].key) {
+    combine(edit @entries[at].value, value)
+  } else {
+    @entries.insert(at, Entry { key, value })
+  }
+}
+
+// Has the same result as calling `insert` on each entry in turn, for the price of sorting the batch
+// and one merge.
+pub fn FlatMap.insert_batch(edit self, take batch: List<Entry<K, V>>, before: fn(K, K) -> Bool) {
+  @insert_batch_with(batch, before, (edit stored, take added) => { stored = added })
+}
+
+// Has the same result as calling `insert_with` on each entry in turn. `combine` is called in order
+// of key, and for each key in the batch's order.
+pub fn FlatMap.insert_batch_with(
+  edit self,
+  take batch: List<Entry<K, V>>,
+  before: fn(K, K) -> Bool,
+  combine: fn(edit V, take V),
+) {
+  merge.insert_batch(
+    edit @entries,
+    batch,
+    (a, b) => before(a.key, b.key),
+    (edit stored, take added) => combine(edit stored.value, take added.value),
+  )
+}
+
+// Removes a key, which shifts all the later ones, and returns its value.
+pub fn FlatMap.remove(edit self, key: K, before: fn(K, K) -> Bool) -> ignorable V? {
+  entry = @entries.remove(try @find(key, before))
+  take entry.value
+}
