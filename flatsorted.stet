@@ -11,4 +11,4 @@ must not panic
 
 import ./algorithms/merge
 
-part map
+part map, set

@@ -1,0 +1,78 @@
+// The set. It holds bare keys, so that its slices are plain lists of keys too.
+
+part of flatsorted
+
+// The keys are in strictly ascending order.
+pub type FlatSet<K> { pub readonly keys: List<K> }
+
+pub fn FlatSet.new() -> FlatSet<K> { FlatSet { keys: [] } }
+
+// Makes a set of keys that are in any order, and may repeat.
+pub fn FlatSet.of(take keys: List<K>, before: fn(K, K) -> Bool) -> FlatSet<K> {
+  var set = FlatSet<K>.new()
+  set.insert_batch(keys, before)
+  set
+}
+
+pub fn FlatSet.size(self) -> Size { @keys.size }
+
+pub fn FlatSet.is_empty(self) -> Bool { @keys.is_empty() }
+
+// Returns the position in `keys` of the first one that isn't before `key`, or else their size.
+pub fn FlatSet.lower_bound(self, key: K, before: fn(K, K) -> Bool) -> Size {
+  @keys.partition_point(stored => before(stored, key))
+}
+
+// Returns the position in `keys` of the first one that's after `key`, or else their size.
+pub fn FlatSet.upper_bound(self, key: K, before: fn(K, K) -> Bool) -> Size {
+  @keys.partition_point(stored => not before(key, stored))
+}
+
+// Borrows the keys from `low` up to but not including `high`. There are none if the ends are the
+// wrong way round.
+pub fn FlatSet.range(self, low: K, high: K, before: fn(K, K) -> Bool) -> [K] {
+  from self
+
+  start = @lower_bound(low, before)
+  @keys[start..max(start, @lower_bound(high, before))]
+}
+
+// Like `range`, but includes `high`.
+pub fn FlatSet.range_inclusive(self, low: K, high: K, before: fn(K, K) -> Bool) -> [K] {
+  from self
+
+  start = @lower_bound(low, before)
+  @keys[start..max(start, @upper_bound(high, before))]
+}
+
+// Returns the position of a key in `keys`.
+pub fn FlatSet.find(self, key: K, before: fn(K, K) -> Bool) -> Size? {
+  at = @lower_bound(key, before)
+  if at < @keys.size and not before(key, @keys[at]) { at } else { none }
+}
+
+pub fn FlatSet.has(self, key: K, before: fn(K, K) -> Bool) -> Bool {
+  @find(key, before) is not none
+}
+
+// Adds a key, which shifts all the later ones. Returns false, and changes nothing, if it was
+// already there.
+pub fn FlatSet.insert(edit self, take key: K, before: fn(K, K) -> Bool) -> ignorable Bool {
+  at = @lower_bound(key, before)
+  if at < @keys.size and not before(key, @keys[at]) { return false }
+  @keys.insert(at, key)
+  true
+}
+
+// Has the same result as calling `insert` on each key in turn, for the price of sorting the batch
+// and one merge.
+pub fn FlatSet.insert_batch(edit self, take batch: List<K>, before: fn(K, K) -> Bool) {
+  merge.insert_batch(edit @keys, batch, before, (edit _stored, take _added) => {})
+}
+
+// Removes a key, which shifts all the later ones. Returns false if it wasn't there.
+pub fn FlatSet.remove(edit self, key: K, before: fn(K, K) -> Bool) -> ignorable Bool {
+  at = @find(key, before) else return false
+  _ = @keys.remove(at)
+  true
+}
