@@ -9,6 +9,7 @@ pub module
 
 must not panic
 
+import ./algorithms/intersect
 import ./algorithms/merge
 
 part map, set

@@ -123,3 +123,56 @@ pub fn FlatMap.remove(edit self, key: K, before: fn(K, K) -> Bool) -> ignorable 
   entry = @entries.remove(try @find(key, before))
   take entry.value
 }
+
+// Returns the keys that are in both maps, copied from this one, each with what `combine` makes of
+// its two values. The cost is at most linear in the smaller map and logarithmic in the larger,
+// whichever that is.
+pub fn FlatMap.intersection<K: Copy, V, W, R>(
+  self,
+  other: FlatMap<K, W>,
+  before: fn(K, K) -> Bool,
+  combine: fn(V, W) -> R,
+) -> FlatMap<K, R> {
+  entries = @map_common(other, before, (mine, theirs) => {
+    Entry { key: mine.key, value: combine(mine.value, theirs.value) }
+  })
+
+  FlatMap { entries }
+}
+
+// Returns a copy of the entries whose keys are in a set. It costs what `intersection` does.
+pub fn FlatMap.restricted_to<K: Copy, V: Copy>(
+  self,
+  set: FlatSet<K>,
+  before: fn(K, K) -> Bool,
+) -> FlatMap<K, V> {
+  FlatMap { entries: @map_common_with_set(set, before, (entry, _) => entry) }
+}
+
+// Calls `make` with both maps' entries for each key that they have in common, in ascending order,
+// and returns what it made. It costs what `intersection` does, and copies nothing itself.
+pub fn FlatMap.map_common<K, V, W, R>(
+  self,
+  other: FlatMap<K, W>,
+  before: fn(K, K) -> Bool,
+  make: fn(Entry<K, V>, Entry<K, W>) -> R,
+) -> List<R> {
+  intersect.map_common(
+    @entries,
+    other.entries,
+    mine => mine.key,
+    theirs => theirs.key,
+    before,
+    make,
+  )
+}
+
+// Like `map_common`, for the entries whose keys are in a set.
+pub fn FlatMap.map_common_with_set<K, V, R>(
+  self,
+  set: FlatSet<K>,
+  before: fn(K, K) -> Bool,
+  make: fn(Entry<K, V>, K) -> R,
+) -> List<R> {
+  intersect.map_common(@entries, set.keys, entry => entry.key, key => key, before, make)
+}

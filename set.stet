@@ -76,3 +76,24 @@ pub fn FlatSet.remove(edit self, key: K, before: fn(K, K) -> Bool) -> ignorable 
   _ = @keys.remove(at)
   true
 }
+
+// Returns the keys that are in both sets, copied from this one. The cost is at most linear in the
+// smaller set and logarithmic in the larger, whichever that is.
+pub fn FlatSet.intersection<K: Copy>(
+  self,
+  other: FlatSet<K>,
+  before: fn(K, K) -> Bool,
+) -> FlatSet<K> {
+  FlatSet { keys: @map_common(other, before, (mine, _) => mine) }
+}
+
+// Calls `make` with both sets' versions of each key that they have in common, in ascending order,
+// and returns what it made. It costs what `intersection` does, and copies nothing itself.
+pub fn FlatSet.map_common<K, R>(
+  self,
+  other: FlatSet<K>,
+  before: fn(K, K) -> Bool,
+  make: fn(K, K) -> R,
+) -> List<R> {
+  intersect.map_common(@keys, other.keys, key => key, key => key, before, make)
+}
