@@ -1,13 +1,35 @@
-// Galloping intersection of two strictly ascending lists.
+// Galloping intersection of two strictly ascending lists. For sizes m <= n, in either order, it
+// takes O(m log(1 + n / m)) comparisons.
 
 must not panic
 
+// At about this ratio of sizes, `search_in_groups` becomes faster than `leapfrog`.
+const lopsided_ratio = 64
+
+// About as many cache misses as a processor can wait for at once.
+const group_size = 16
+
 // Calls `make` on each pair of items whose keys tie, in ascending order, and returns what it made.
-//
-// Whichever side is behind gallops until it has caught up, so the two are treated alike. At least
-// every other pass uses up an item of the smaller side, and the gallops over the larger side never
-// overlap. For sizes m <= n that comes to O(m log(1 + n / m)) comparisons.
 pub fn map_common<A, B, K, R>(
+  left: [A],
+  right: [B],
+  left_key: fn(A) -> read K,
+  right_key: fn(B) -> read K,
+  before: fn(K, K) -> Bool,
+  make: fn(A, B) -> R,
+) -> List<R> {
+  if left.size <= right.size / lopsided_ratio {
+    search_in_groups(left, right, left_key, right_key, before, make)
+  } else if right.size <= left.size / lopsided_ratio {
+    search_in_groups(right, left, right_key, left_key, before, (b, a) => make(a, b))
+  } else {
+    leapfrog(left, right, left_key, right_key, before, make)
+  }
+}
+
+// Whichever side is behind gallops until it has caught up. At least every other pass uses up an
+// item of the smaller side, and the gallops over the larger side never overlap.
+fn leapfrog<A, B, K, R>(
   left: [A],
   right: [B],
   left_key: fn(A) -> read K,
@@ -20,9 +42,9 @@ pub fn map_common<A, B, K, R>(
     a = left_key(left[i])
     b = right_key(right[j])
     if before(a, b) {
-      i = gallop(left, i + 1, item => before(left_key(item), b))
+      i = catch_up(left, i + 1, item => before(left_key(item), b))
     } else if before(b, a) {
-      j = gallop(right, j + 1, item => before(right_key(item), a))
+      j = catch_up(right, j + 1, item => before(right_key(item), a))
     } else {
       made.push(make(left[i], right[j]))
       i += 1
@@ -33,16 +55,73 @@ pub fn map_common<A, B, K, R>(
   made
 }
 
-// Returns the position of the first item from `start` on that isn't behind, or else the size. Its
-// stride doubles until it overshoots, so the cost is logarithmic in the distance that it covers.
-inline fn gallop<T>(items: [T], start: Size, is_behind: fn(T) -> Bool) -> Size {
+// When the keys are far apart in the large side, nearly every probe misses the cache. So this
+// gallops past a whole group of keys, and then runs their binary searches side by side, which lets
+// their misses overlap.
+fn search_in_groups<A, B, K, R>(
+  small: [A],
+  large: [B],
+  small_key: fn(A) -> read K,
+  large_key: fn(B) -> read K,
+  before: fn(K, K) -> Bool,
+  make: fn(A, B) -> R,
+) -> List<R> {
+  var made = List<R>(), done: Size = 0, start: Size = 0
+  while done < small.size and start < large.size {
+    group = small[done..min(done + group_size, small.size)]
+    last = small_key(group[group.size - 1])
+    stride = max(1, large.size / small.size) * group.size
+    (_, end) = gallop(large, start, stride, item => before(large_key(item), last))
+
+    // Each key belongs at its position, or at most `span` places after it.
+    var positions = [start; group_size], span = end - start
+    while span > 0 {
+      half = (span + 1) / 2
+      for k, item in group {
+        positions[k] += half
+          * Int(before(large_key(large[positions[k] + half - 1]), small_key(item)))
+      }
+
+      span -= half
+    }
+
+    for k, item in group {
+      at = positions[k]
+      if at < large.size and not before(small_key(item), large_key(large[at])) {
+        made.push(make(item, large[at]))
+      }
+    }
+
+    start = positions[group.size - 1]
+    done += group.size
+  }
+
+  made
+}
+
+// Returns the position of the first item from `start` on that isn't behind, or else the size.
+inline fn catch_up<T>(items: [T], start: Size, is_behind: fn(T) -> Bool) -> Size {
   require start <= items.size
 
-  var low = start, stride = 1
+  (low, high) = gallop(items, start, 1, is_behind)
+  low + items[low..high].partition_point(is_behind)
+}
+
+// Returns the lowest and the highest position that `catch_up` could then return. The stride doubles
+// until it overshoots, so the cost is logarithmic in the distance that it covers.
+inline fn gallop<T>(
+  items: [T],
+  start: Size,
+  first_stride: Int,
+  is_behind: fn(T) -> Bool,
+) -> (Size, Size) {
+  require start <= items.size, first_stride >= 1
+
+  var low = start, stride = first_stride
   while stride <= items.size - low and is_behind(items[low + stride - 1]) {
     low += stride
     stride *= 2
   }
 
-  low + items[low..min(low + stride - 1, items.size)].partition_point(is_behind)
+  (low, low + min(stride - 1, items.size - low))
 }

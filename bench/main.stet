@@ -37,7 +37,7 @@ fn time_intersections(
 }
 
 fn print_intersections(large: FlatSet<Int>) {
-  for size in [1000, 100_000, large_size] {
+  for size in [1000, 10_000, 100_000, 1_000_000, large_size] {
     // Many different small sets keep the searched keys from all being in the cache.
     count = min(100, large_size / size)
     sets =

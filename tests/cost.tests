@@ -74,7 +74,7 @@ type Layout = all_hits | all_misses | scattered | at_the_start | at_the_end | be
 
 test "an intersection is linear in the smaller side and logarithmic in the larger" {
   large_size = each(1024, 16_384)
-  small_size = each(1, 16, 1024)
+  small_size = each(1, 16, 256, 1024)
   gap = large_size / small_size
   var rng = random.new(1)
   small = match each(Layout.all) {

@@ -18,7 +18,7 @@ test "every two small sets intersect as a scan says" {
 
 // The large set has the even numbers, so the gallops end on, between and beyond its keys.
 test "a gallop lands in the right place from every distance" {
-  size = each(1, 2, 15, 16, 17, 33)
+  size = each(1, 2, 15, 16, 17, 33, 128)
   large = FlatSet.of(List.filled_by(size, i => 2 * i), ascending)
   for first in -1..=2 * size {
     for second in first..=2 * size {
@@ -32,6 +32,26 @@ test "a large set intersects with one of any size" {
   size = each(0, 1, 10, 300, 5000)
   large = FlatSet.of(List.filled_by(5000, _ => rng.below(10_000)), ascending)
   expect_same_as_scan(FlatSet.of(List.filled_by(size, _ => rng.below(10_000)), ascending), large)
+}
+
+// From 64 times the size on, the small side's keys are searched for in groups of 16.
+test "a lopsided intersection works for every size of the last group, wherever the keys bunch" {
+  var rng = random.new(1)
+  large = FlatSet.of(List.filled_by(2200, i => 2 * i), ascending)
+  (low, high) = each((-10, 4410), (-20, 20), (4380, 4420), (2000, 2040))
+  for size in 0..=36 {
+    var keys = Set<Int>()
+    while keys.size < size { keys.add(low + rng.below(high - low)) }
+    expect_same_as_scan(FlatSet.of(keys.keys(), ascending), large)
+  }
+}
+
+test "a lopsided intersection passes each side's value in its own place" {
+  small = FlatMap.of([Entry<Int, Text> { key: 7, value: "small" }], ascending)
+  large =
+    FlatMap.of(List.filled_by(100, key => Entry<Int, Text> { key, value: "large" }), ascending)
+  expect small.map_common(large, ascending, (a, b) => "{a.value} {b.value}") == ["small large"]
+  expect large.map_common(small, ascending, (a, b) => "{a.value} {b.value}") == ["large small"]
 }
 
 test "the keys come from the first set" (first: List<Key>, second: List<Key>) {
