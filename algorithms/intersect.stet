@@ -18,6 +18,8 @@ pub fn map_common<A, B, K, R>(
   before: fn(K, K) -> Bool,
   make: fn(A, B) -> R,
 ) -> List<R> {
+  claim terminates
+
   if left.size <= right.size / lopsided_ratio {
     search_in_groups(left, right, left_key, right_key, before, make)
   } else if right.size <= left.size / lopsided_ratio {
@@ -76,8 +78,14 @@ fn search_in_groups<A, B, K, R>(
     // Each key belongs at its position, or at most `span` places after it.
     var positions = [start; group_size], span = end - start
     while span > 0 {
+      invariant every n in 0..group.size { start <= positions[n] and positions[n] + span <= end }
+
       half = (span + 1) / 2
       for k, item in group {
+        invariant every n in 0..group.size {
+          start <= positions[n] and positions[n] + span - (if n < k { half } else { 0 }) <= end
+        }
+
         positions[k] += half
           * Int(before(large_key(large[positions[k] + half - 1]), small_key(item)))
       }

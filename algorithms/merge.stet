@@ -10,6 +10,8 @@ pub fn insert_batch<T>(
   before: fn(T, T) -> Bool,
   combine: fn(edit T, take T),
 ) {
+  claim terminates
+
   // The sort is stable, so tied items are combined in the order that they were given.
   batch.sort_with(before)
   first = batch.first() else return
