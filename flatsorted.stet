@@ -11,5 +11,6 @@ must not panic
 
 import ./algorithms/intersect
 import ./algorithms/merge
+import ./algorithms/order { is_order, ties }
 
 part map, set

@@ -7,7 +7,18 @@ pub data Entry<K, V> { key: K, value: V }
 // The entries are in strictly ascending order of key.
 pub type FlatMap<K, V> { pub readonly entries: List<Entry<K, V>> }
 
-pub fn FlatMap.new() -> FlatMap<K, V> { FlatMap { entries: [] } }
+// What the claims assume and keep: `before` is a valid order, and the keys strictly ascend by it.
+pub spec fn FlatMap.is_ascending(self, before: fn(K, K) -> Bool) -> Bool {
+  is_order(before) and every j in 0..@entries.size {
+    every i in 0..j { before(@entries[i].key, @entries[j].key) }
+  }
+}
+
+pub fn FlatMap.new() -> FlatMap<K, V> {
+  claim result.entries.size == 0
+
+  FlatMap { entries: [] }
+}
 
 // Makes a map of entries that are in any order. A repeated key gets its last value.
 pub fn FlatMap.of(take entries: List<Entry<K, V>>, before: fn(K, K) -> Bool) -> FlatMap<K, V> {
@@ -22,11 +33,21 @@ pub fn FlatMap.is_empty(self) -> Bool { @entries.is_empty() }
 
 // Returns the position in `entries` of the first key that isn't before `key`, or else their size.
 pub fn FlatMap.lower_bound(self, key: K, before: fn(K, K) -> Bool) -> Size {
+  claim result <= @entries.size
+  claim if @is_ascending(before) {
+    every i, entry in @entries { (i < result) == before(entry.key, key) }
+  }
+
   @entries.partition_point(entry => before(entry.key, key))
 }
 
 // Returns the position in `entries` of the first key that's after `key`, or else their size.
 pub fn FlatMap.upper_bound(self, key: K, before: fn(K, K) -> Bool) -> Size {
+  claim result <= @entries.size
+  claim if @is_ascending(before) {
+    every i, entry in @entries { (i >= result) == before(key, entry.key) }
+  }
+
   @entries.partition_point(entry => not before(key, entry.key))
 }
 
@@ -34,6 +55,12 @@ pub fn FlatMap.upper_bound(self, key: K, before: fn(K, K) -> Bool) -> Size {
 // wrong way round.
 pub fn FlatMap.range(self, low: K, high: K, before: fn(K, K) -> Bool) -> [Entry<K, V>] {
   from self
+  claim if @is_ascending(before) {
+    identical(
+      result,
+      @entries.filter(entry => not before(entry.key, low) and before(entry.key, high)),
+    )
+  }
 
   start = @lower_bound(low, before)
   @entries[start..max(start, @lower_bound(high, before))]
@@ -42,6 +69,12 @@ pub fn FlatMap.range(self, low: K, high: K, before: fn(K, K) -> Bool) -> [Entry<
 // Like `range`, but includes `high`.
 pub fn FlatMap.range_inclusive(self, low: K, high: K, before: fn(K, K) -> Bool) -> [Entry<K, V>] {
   from self
+  claim if @is_ascending(before) {
+    identical(
+      result,
+      @entries.filter(entry => not before(entry.key, low) and not before(high, entry.key)),
+    )
+  }
 
   start = @lower_bound(low, before)
   @entries[start..max(start, @upper_bound(high, before))]
@@ -49,11 +82,20 @@ pub fn FlatMap.range_inclusive(self, low: K, high: K, before: fn(K, K) -> Bool) 
 
 // Returns the position of a key in `entries`.
 pub fn FlatMap.find(self, key: K, before: fn(K, K) -> Bool) -> Size? {
+  claim if result is some(at) { at < @entries.size }
+  claim if @is_ascending(before) {
+    result == @entries.find_where(entry => ties(entry.key, key, before))
+  }
+
   at = @lower_bound(key, before)
   if at < @entries.size and not before(key, @entries[at].key) { at } else { none }
 }
 
 pub fn FlatMap.has(self, key: K, before: fn(K, K) -> Bool) -> Bool {
+  claim if @is_ascending(before) {
+    result == @entries.any(entry => ties(entry.key, key, before))
+  }
+
   @find(key, before) is not none
 }
 
@@ -70,6 +112,17 @@ pub fn FlatMap.insert(
   take value: V,
   before: fn(K, K) -> Bool,
 ) -> ignorable V? {
+  claim if (old self).is_ascending(before) { @is_ascending(before) }
+  claim identical(result, (old self).get(old key, before))
+  claim if (old self).is_ascending(before) {
+    every probe: K {
+      identical(
+        @get(probe, before),
+        if ties(probe, old key, before) { some(old value) } else { (old self).get(probe, before) },
+      )
+    }
+  }
+
   at = @lower_bound(key, before)
   if at < @entries.size and not before(key, @entries[at].key) {
     return replace(edit @entries[at].value, value)
@@ -88,6 +141,8 @@ pub fn FlatMap.insert_with(
   before: fn(K, K) -> Bool,
   combine: fn(edit V, take V),
 ) {
+  claim if (old self).is_ascending(before) { @is_ascending(before) }
+
   at = @lower_bound(key, before)
   if at < @entries.size and not before(key, @entries[at].key) {
     combine(edit @entries[at].value, value)
@@ -120,6 +175,17 @@ pub fn FlatMap.insert_batch_with(
 
 // Removes a key, which shifts all the later ones, and returns its value.
 pub fn FlatMap.remove(edit self, key: K, before: fn(K, K) -> Bool) -> ignorable V? {
+  claim if (old self).is_ascending(before) { @is_ascending(before) }
+  claim identical(result, (old self).get(key, before))
+  claim if (old self).is_ascending(before) {
+    every probe: K {
+      identical(
+        @get(probe, before),
+        if ties(probe, key, before) { none } else { (old self).get(probe, before) },
+      )
+    }
+  }
+
   entry = @entries.remove(try @find(key, before))
   take entry.value
 }

@@ -5,7 +5,18 @@ part of flatsorted
 // The keys are in strictly ascending order.
 pub type FlatSet<K> { pub readonly keys: List<K> }
 
-pub fn FlatSet.new() -> FlatSet<K> { FlatSet { keys: [] } }
+// What the claims assume and keep: `before` is a valid order, and the keys strictly ascend by it.
+pub spec fn FlatSet.is_ascending(self, before: fn(K, K) -> Bool) -> Bool {
+  is_order(before) and every j in 0..@keys.size {
+    every i in 0..j { before(@keys[i], @keys[j]) }
+  }
+}
+
+pub fn FlatSet.new() -> FlatSet<K> {
+  claim result.keys.size == 0
+
+  FlatSet { keys: [] }
+}
 
 // Makes a set of keys that are in any order, and may repeat.
 pub fn FlatSet.of(take keys: List<K>, before: fn(K, K) -> Bool) -> FlatSet<K> {
@@ -20,11 +31,21 @@ pub fn FlatSet.is_empty(self) -> Bool { @keys.is_empty() }
 
 // Returns the position in `keys` of the first one that isn't before `key`, or else their size.
 pub fn FlatSet.lower_bound(self, key: K, before: fn(K, K) -> Bool) -> Size {
+  claim result <= @keys.size
+  claim if @is_ascending(before) {
+    every i, stored in @keys { (i < result) == before(stored, key) }
+  }
+
   @keys.partition_point(stored => before(stored, key))
 }
 
 // Returns the position in `keys` of the first one that's after `key`, or else their size.
 pub fn FlatSet.upper_bound(self, key: K, before: fn(K, K) -> Bool) -> Size {
+  claim result <= @keys.size
+  claim if @is_ascending(before) {
+    every i, stored in @keys { (i >= result) == before(key, stored) }
+  }
+
   @keys.partition_point(stored => not before(key, stored))
 }
 
@@ -32,6 +53,9 @@ pub fn FlatSet.upper_bound(self, key: K, before: fn(K, K) -> Bool) -> Size {
 // wrong way round.
 pub fn FlatSet.range(self, low: K, high: K, before: fn(K, K) -> Bool) -> [K] {
   from self
+  claim if @is_ascending(before) {
+    identical(result, @keys.filter(key => not before(key, low) and before(key, high)))
+  }
 
   start = @lower_bound(low, before)
   @keys[start..max(start, @lower_bound(high, before))]
@@ -40,6 +64,9 @@ pub fn FlatSet.range(self, low: K, high: K, before: fn(K, K) -> Bool) -> [K] {
 // Like `range`, but includes `high`.
 pub fn FlatSet.range_inclusive(self, low: K, high: K, before: fn(K, K) -> Bool) -> [K] {
   from self
+  claim if @is_ascending(before) {
+    identical(result, @keys.filter(key => not before(key, low) and not before(high, key)))
+  }
 
   start = @lower_bound(low, before)
   @keys[start..max(start, @upper_bound(high, before))]
@@ -47,17 +74,33 @@ pub fn FlatSet.range_inclusive(self, low: K, high: K, before: fn(K, K) -> Bool) 
 
 // Returns the position of a key in `keys`.
 pub fn FlatSet.find(self, key: K, before: fn(K, K) -> Bool) -> Size? {
+  claim if result is some(at) { at < @keys.size }
+  claim if @is_ascending(before) {
+    result == @keys.find_where(stored => ties(stored, key, before))
+  }
+
   at = @lower_bound(key, before)
   if at < @keys.size and not before(key, @keys[at]) { at } else { none }
 }
 
 pub fn FlatSet.has(self, key: K, before: fn(K, K) -> Bool) -> Bool {
+  claim if @is_ascending(before) { result == @keys.any(stored => ties(stored, key, before)) }
+
   @find(key, before) is not none
 }
 
 // Adds a key, which shifts all the later ones. Returns false, and changes nothing, if it was
 // already there.
 pub fn FlatSet.insert(edit self, take key: K, before: fn(K, K) -> Bool) -> ignorable Bool {
+  spec place = (old self).lower_bound(old key, before)
+
+  claim if (old self).is_ascending(before) { @is_ascending(before) }
+  claim result == not (old self).has(old key, before)
+  claim identical(
+    @keys,
+    if result { (old @keys)[..place] + [old key] + (old @keys)[place..] } else { old @keys },
+  )
+
   at = @lower_bound(key, before)
   if at < @keys.size and not before(key, @keys[at]) { return false }
   @keys.insert(at, key)
@@ -72,6 +115,17 @@ pub fn FlatSet.insert_batch(edit self, take batch: List<K>, before: fn(K, K) -> 
 
 // Removes a key, which shifts all the later ones. Returns false if it wasn't there.
 pub fn FlatSet.remove(edit self, key: K, before: fn(K, K) -> Bool) -> ignorable Bool {
+  claim if (old self).is_ascending(before) { @is_ascending(before) }
+  claim result == (old self).has(key, before)
+  claim identical(
+    @keys,
+    if (old self).find(key, before) is some(place) {
+      (old @keys).without(place)
+    } else {
+      old @keys
+    },
+  )
+
   at = @find(key, before) else return false
   _ = @keys.remove(at)
   true

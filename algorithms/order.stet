@@ -1,0 +1,18 @@
+// The words that the claims use for a comparison. None of this is compiled.
+
+// Whether `before` is a strict weak order, which is what sorting needs.
+pub spec fn is_order<K>(before: fn(K, K) -> Bool) -> Bool {
+  (every a: K {
+    every b: K { not (before(a, b) and before(b, a)) }
+  })
+    and every a: K {
+      every b: K {
+        every c: K { not before(a, c) or before(a, b) or before(b, c) }
+      }
+    }
+}
+
+// Whether two keys count as the same one.
+pub inline spec fn ties<K>(a: K, b: K, before: fn(K, K) -> Bool) -> Bool {
+  not before(a, b) and not before(b, a)
+}
