@@ -51,3 +51,14 @@ pub fn insert_difference(edit map: FlatMap<Key, Int>, key: Key, value: Int) {
 
 // The claims assume that a map or a set is ascending, and a new one is.
 claim FlatMap<Key, Int>.new().is_ascending(by_rank) and FlatSet<Key>.new().is_ascending(by_rank)
+
+pub fn use_intersections(
+  map: FlatMap<Key, Int>,
+  other: FlatMap<Key, Text>,
+  set: FlatSet<Key>,
+  keys: FlatSet<Key>,
+) {
+  _ = set.intersection(keys, by_rank)
+  _ = map.intersection(other, by_rank, (mine, theirs) => (mine, theirs))
+  _ = map.restricted_to(set, by_rank)
+}

@@ -16,3 +16,10 @@ pub spec fn is_order<K>(before: fn(K, K) -> Bool) -> Bool {
 pub inline spec fn ties<K>(a: K, b: K, before: fn(K, K) -> Bool) -> Bool {
   not before(a, b) and not before(b, a)
 }
+
+// Whether each item's key comes before those of all the items after it.
+pub spec fn ascends<T, K>(items: [T], key_of: fn(T) -> read K, before: fn(K, K) -> Bool) -> Bool {
+  every j in 0..items.size {
+    every i in 0..j { before(key_of(items[i]), key_of(items[j])) }
+  }
+}

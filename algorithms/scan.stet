@@ -1,0 +1,114 @@
+// The plain scan that an intersection is proved to agree with. None of this is compiled.
+import ./order { ascends, is_order, ties }
+
+// Walks both lists one item at a time, and lists the pairs whose keys tie.
+pub spec fn scan<A, B, K>(
+  left: [A],
+  right: [B],
+  left_key: fn(A) -> read K,
+  right_key: fn(B) -> read K,
+  before: fn(K, K) -> Bool,
+) -> [(A, B)] {
+  decreases left.size + right.size
+
+  if left.size == 0 or right.size == 0 {
+    []
+  } else if before(left_key(left[0]), right_key(right[0])) {
+    scan(left[1..], right, left_key, right_key, before)
+  } else if before(right_key(right[0]), left_key(left[0])) {
+    scan(left, right[1..], left_key, right_key, before)
+  } else {
+    [(left[0], right[0])] + scan(left[1..], right[1..], left_key, right_key, before)
+  }
+}
+
+// Items that are behind the other side's first can be skipped all at once.
+pub proof fn skip_left<A, B, K>(
+  left: [A],
+  right: [B],
+  count: Int,
+  left_key: fn(A) -> read K,
+  right_key: fn(B) -> read K,
+  before: fn(K, K) -> Bool,
+) {
+  require 0 <= count <= left.size, right.size > 0
+  require every i in 0..count { before(left_key(left[i]), right_key(right[0])) }
+  decreases count
+  claim identical(
+    scan(left, right, left_key, right_key, before),
+    scan(left[count..], right, left_key, right_key, before),
+  )
+
+  if count > 0 {
+    skip_left(left[1..], right, count - 1, left_key, right_key, before)
+  }
+}
+
+pub proof fn skip_right<A, B, K>(
+  left: [A],
+  right: [B],
+  count: Int,
+  left_key: fn(A) -> read K,
+  right_key: fn(B) -> read K,
+  before: fn(K, K) -> Bool,
+) {
+  require is_order(before), 0 <= count <= right.size
+  require left.size == 0 or every j in 0..count { before(right_key(right[j]), left_key(left[0])) }
+  decreases count
+  claim identical(
+    scan(left, right, left_key, right_key, before),
+    scan(left, right[count..], left_key, right_key, before),
+  )
+
+  if count > 0 {
+    skip_right(left, right[1..], count - 1, left_key, right_key, before)
+  }
+}
+
+// Once it's known where the first key of `left` belongs in `right`, that key can be dealt with
+// alone.
+pub proof fn take_first<A, B, K>(
+  left: [A],
+  right: [B],
+  at: Int,
+  left_key: fn(A) -> read K,
+  right_key: fn(B) -> read K,
+  before: fn(K, K) -> Bool,
+) {
+  require is_order(before), ascends(left, left_key, before), ascends(right, right_key, before)
+  require left.size > 0, 0 <= at <= right.size
+  require at == 0 or before(right_key(right[at - 1]), left_key(left[0]))
+  require at == right.size or not before(right_key(right[at]), left_key(left[0]))
+
+  spec rest = scan(left[1..], right, left_key, right_key, before)
+  spec is_found = at < right.size and not before(left_key(left[0]), right_key(right[at]))
+  claim identical(
+    scan(left, right, left_key, right_key, before),
+    if is_found { [(left[0], right[at])] + rest } else { rest },
+  )
+
+  skip_right(left, right, at, left_key, right_key, before)
+  skip_right(left[1..], right, if is_found { at + 1 } else { at }, left_key, right_key, before)
+}
+
+// It doesn't matter which side comes first.
+pub proof fn swap_sides<A, B, K>(
+  left: [A],
+  right: [B],
+  left_key: fn(A) -> read K,
+  right_key: fn(B) -> read K,
+  before: fn(K, K) -> Bool,
+) {
+  require is_order(before)
+  decreases left.size + right.size
+  claim identical(
+    scan(left, right, left_key, right_key, before),
+    scan(right, left, right_key, left_key, before).map(pair => (pair.1, pair.0)),
+  )
+
+  if left.size > 0 and right.size > 0 {
+    swap_sides(left[1..], right, left_key, right_key, before)
+    swap_sides(left, right[1..], left_key, right_key, before)
+    swap_sides(left[1..], right[1..], left_key, right_key, before)
+  }
+}
