@@ -199,6 +199,21 @@ pub fn FlatMap.intersection<K: Copy, V, W, R>(
   before: fn(K, K) -> Bool,
   combine: fn(V, W) -> R,
 ) -> FlatMap<K, R> {
+  spec is_valid = @is_ascending(before) and other.is_ascending(before)
+  spec common =
+    @entries.filter(mine => other.entries.any(theirs => ties(mine.key, theirs.key, before)))
+
+  claim if is_valid {
+    result.entries.size == common.size and every i, mine in common {
+      identical(result.entries[i].key, mine.key) and any theirs in other.entries {
+        ties(mine.key, theirs.key, before)
+          and identical(result.entries[i].value, combine(mine.value, theirs.value))
+      }
+    }
+  }
+
+  claim if is_valid { result.is_ascending(before) }
+
   entries = @map_common(other, before, (mine, theirs) => {
     Entry { key: mine.key, value: combine(mine.value, theirs.value) }
   })
@@ -212,6 +227,13 @@ pub fn FlatMap.restricted_to<K: Copy, V: Copy>(
   set: FlatSet<K>,
   before: fn(K, K) -> Bool,
 ) -> FlatMap<K, V> {
+  claim if @is_ascending(before) and set.is_ascending(before) {
+    identical(
+      result.entries,
+      @entries.filter(entry => set.keys.any(key => ties(entry.key, key, before))),
+    ) and result.is_ascending(before)
+  }
+
   FlatMap { entries: @map_common_with_set(set, before, (entry, _) => entry) }
 }
 

@@ -3,8 +3,8 @@
 
 must not panic
 
-import ./order { ascends, is_order }
-import ./scan { scan, skip_left, skip_right, swap_sides, take_first }
+import ./order { ascends, is_order, ties }
+import ./scan { finds_common_keys, scan, skip_left, skip_right, swap_sides, take_first }
 
 // At about this ratio of sizes, `search_in_groups` becomes faster than `leapfrog`.
 const lopsided_ratio = 64
@@ -24,10 +24,20 @@ pub fn map_common<A, B, K, R>(
   spec is_valid =
     is_order(before) and ascends(left, left_key, before) and ascends(right, right_key, before)
   spec scanned = scan(left, right, left_key, right_key, before)
+  spec common = left.filter(a => right.any(b => ties(left_key(a), right_key(b), before)))
 
   claim if is_valid { identical(result, scanned.map(pair => make(pair.0, pair.1))) }
+  claim if is_valid {
+    result.size == common.size and every i, a in common {
+      any b in right {
+        ties(left_key(a), right_key(b), before) and identical(result[i], make(a, b))
+      }
+    }
+  }
+
   claim terminates
 
+  proof if is_valid { finds_common_keys(left, right, left_key, right_key, before) }
   if left.size <= right.size / lopsided_ratio {
     search_in_groups(left, right, left_key, right_key, before, make)
   } else if right.size <= left.size / lopsided_ratio {

@@ -112,3 +112,41 @@ pub proof fn swap_sides<A, B, K>(
     swap_sides(left[1..], right[1..], left_key, right_key, before)
   }
 }
+
+// The scan misses no key that's on both sides, and finds no others.
+pub proof fn finds_common_keys<A, B, K>(
+  left: [A],
+  right: [B],
+  left_key: fn(A) -> read K,
+  right_key: fn(B) -> read K,
+  before: fn(K, K) -> Bool,
+) {
+  require is_order(before), ascends(left, left_key, before), ascends(right, right_key, before)
+  decreases left.size + right.size
+
+  spec pairs = scan(left, right, left_key, right_key, before)
+  claim identical(
+    pairs.map(pair => pair.0),
+    left.filter(a => right.any(b => ties(left_key(a), right_key(b), before))),
+  )
+  claim every pair in pairs {
+    ties(left_key(pair.0), right_key(pair.1), before)
+      and (any a in left { identical(a, pair.0) })
+      and any b in right { identical(b, pair.1) }
+  }
+
+  if left.size > 0 and right.size > 0 {
+    if before(left_key(left[0]), right_key(right[0])) {
+      finds_common_keys(left[1..], right, left_key, right_key, before)
+      prove not right.any(b => ties(left_key(left[0]), right_key(b), before))
+    } else {
+      spec rest = if before(right_key(right[0]), left_key(left[0])) { left } else { left[1..] }
+      finds_common_keys(rest, right[1..], left_key, right_key, before)
+      filter_same(
+        rest,
+        a => right.any(b => ties(left_key(a), right_key(b), before)),
+        a => right[1..].any(b => ties(left_key(a), right_key(b), before)),
+      )
+    }
+  }
+}
