@@ -22,6 +22,8 @@ pub fn FlatMap.new() -> FlatMap<K, V> {
 
 // Makes a map of entries that are in any order. A repeated key gets its last value.
 pub fn FlatMap.of(take entries: List<Entry<K, V>>, before: fn(K, K) -> Bool) -> FlatMap<K, V> {
+  claim if is_order(before) { result.has_added(FlatMap<K, V>.new(), old entries, before) }
+
   var map = FlatMap<K, V>.new()
   map.insert_batch(entries, before)
   map
@@ -154,6 +156,8 @@ pub fn FlatMap.insert_with(
 // Has the same result as calling `insert` on each entry in turn, for the price of sorting the batch
 // and one merge.
 pub fn FlatMap.insert_batch(edit self, take batch: List<Entry<K, V>>, before: fn(K, K) -> Bool) {
+  claim if (old self).is_ascending(before) { @has_added(old self, old batch, before) }
+
   @insert_batch_with(batch, before, (edit stored, take added) => { stored = added })
 }
 
@@ -165,10 +169,13 @@ pub fn FlatMap.insert_batch_with(
   before: fn(K, K) -> Bool,
   combine: fn(edit V, take V),
 ) {
+  claim if (old self).is_ascending(before) { @has_added(old self, old batch, before) }
+
   merge.insert_batch(
     edit @entries,
     batch,
-    (a, b) => before(a.key, b.key),
+    entry => entry.key,
+    before,
     (edit stored, take added) => combine(edit stored.value, take added.value),
   )
 }
@@ -263,4 +270,21 @@ pub fn FlatMap.map_common_with_set<K, V, R>(
   make: fn(Entry<K, V>, K) -> R,
 ) -> List<R> {
   intersect.map_common(@entries, set.keys, entry => entry.key, key => key, before, make)
+}
+
+// What's claimed of a batch: the map is still ascending, the batch's keys are in it, and every
+// other key is as it was. This says nothing about the values under the batch's keys.
+pub spec fn FlatMap.has_added(
+  self,
+  earlier: FlatMap<K, V>,
+  batch: [Entry<K, V>],
+  before: fn(K, K) -> Bool,
+) -> Bool {
+  @is_ascending(before) and every probe: K {
+    if batch.any(entry => ties(entry.key, probe, before)) {
+      @has(probe, before)
+    } else {
+      identical(@get(probe, before), earlier.get(probe, before))
+    }
+  }
 }

@@ -3,7 +3,7 @@
 // Generic code is proved for the types and comparisons that it's given. These keys stand for any
 // others: whatever the order, its keys can be numbered by rank, and told apart by a label if they
 // tie.
-import ./flatsorted { FlatMap, FlatSet }
+import ./flatsorted { Entry, FlatMap, FlatSet }
 
 pub data Key { rank: Int, label: Int }
 
@@ -61,4 +61,16 @@ pub fn use_intersections(
   _ = set.intersection(keys, by_rank)
   _ = map.intersection(other, by_rank, (mine, theirs) => (mine, theirs))
   _ = map.restricted_to(set, by_rank)
+}
+
+pub fn use_batches(
+  edit map: FlatMap<Key, Int>,
+  edit set: FlatSet<Key>,
+  entries: List<Entry<Key, Int>>,
+  keys: List<Key>,
+) {
+  _ = FlatMap.of(entries, by_rank)
+  _ = FlatSet.of(keys, by_rank)
+  map.insert_batch(entries, by_rank)
+  set.insert_batch(keys, by_rank)
 }

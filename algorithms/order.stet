@@ -23,3 +23,12 @@ pub spec fn ascends<T, K>(items: [T], key_of: fn(T) -> read K, before: fn(K, K) 
     every i in 0..j { before(key_of(items[i]), key_of(items[j])) }
   }
 }
+
+pub spec fn has_key<T, K>(
+  items: [T],
+  key: K,
+  key_of: fn(T) -> read K,
+  before: fn(K, K) -> Bool,
+) -> Bool {
+  items.any(item => ties(key_of(item), key, before))
+}
