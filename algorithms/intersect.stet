@@ -66,7 +66,6 @@ fn leapfrog<A, B, K, R>(
 
   var made = List<R>(), i: Size = 0, j: Size = 0
   while i < left.size and j < right.size {
-    invariant i <= left.size and j <= right.size
     invariant if is_valid { is_made_from(made, scanned, make) }
     invariant if is_valid {
       identical(scanned[made.size..], scan(left[i..], right[j..], left_key, right_key, before))

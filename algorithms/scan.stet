@@ -86,9 +86,6 @@ pub proof fn take_first<A, B, K>(
     scan(left, right, left_key, right_key, before),
     if is_found { [(left[0], right[at])] + rest } else { rest },
   )
-
-  skip_right(left, right, at, left_key, right_key, before)
-  skip_right(left[1..], right, if is_found { at + 1 } else { at }, left_key, right_key, before)
 }
 
 // It doesn't matter which side comes first.
