@@ -1,2 +1,79 @@
 # flatsorted
-Sorted maps and sets held in one contiguous array, for data that's read far more often than it changes.
+Sorted maps and sets held in one contiguous array, for data that's read far more often than it changes. They have batch insertion, range slices, and a galloping intersection that stays cheap when one side is much larger.
+
+Add the package with `stet add PATH/TO/THIS/FOLDER local/flatsorted`, and then:
+
+```stet
+import local/flatsorted { Entry, FlatMap, FlatSet }
+
+fn ascending(a: Int, b: Int) -> Bool { a < b }
+
+fn main() {
+  // Which documents have both words?
+  rain = FlatSet<Int>.of([40, 7, 19, 7], ascending)
+  wind = FlatSet<Int>.of([3, 19, 25, 40], ascending)
+  Console.print("{rain.intersection(wind, ascending).keys}")  // [19, 40]
+
+  // What were the readings from 8:00 up to 15:00?
+  var readings = FlatMap<Int, F64>.new()
+  readings.insert(6, 2.5, ascending)
+  readings.insert_batch([Entry { key: 15, value: 9.5 }, Entry { key: 9, value: 4.5 }], ascending)
+  for reading in readings.range(8, 15, ascending) {
+    Console.print("{reading.key}:00 {reading.value}")  // 9:00 4.5
+  }
+}
+```
+demo/main.stet is a longer example.
+
+## The comparison
+Each call that compares keys takes `before(a, b)`, which says whether `a` comes strictly before `b`. **Pass the same one to every call,** and for an intersection it has to be the one that built both sides. Two keys are the same key if neither comes before the other. It has to be a valid order, so use `<` or `>` and not `<=`, and keep NaN out of float keys.
+
+Keys and values can be of any type, including borrowed ones and those that can't be copied.
+
+## The calls
+Here n is the size of the map or set, or of the larger side, and m is that of the batch or the smaller side. `before` is left out.
+
+| On a `FlatMap<K, V>` or a `FlatSet<K>` | What it does | Cost |
+|-|-|-|
+| `new()`, `of(list)` | Makes an empty one, or one from a list in any order | a sort |
+| `size()`, `is_empty()` | Say how many keys there are | 1 |
+| `map.entries`, `set.keys` | The array itself, to read | 1 |
+| `has(key)`, `find(key)` | Says whether a key is there, or gives its position | log n |
+| `map.get(key)` | Returns the value, which you can edit in place | log n |
+| `range(low, high)` | Borrows a slice, from `low` up to but not including `high` | log n |
+| `range_inclusive(low, high)` | The same, including `high` | log n |
+| `lower_bound(key)`, `upper_bound(key)` | The position of the first key that's at or after this one, or strictly after it. For an open range, write `set.keys[set.lower_bound(low, before)..]` | log n |
+| `map.insert(key, value)`, `remove(key)` | On a map, they return the value that was there | n |
+| `set.insert(key)`, `remove(key)` | On a set, they return whether it changed | n |
+| `insert_batch(list)` | The same result as inserting each in turn | m log m + n |
+| `map.insert_with`, `map.insert_batch_with` | Take a `combine` for repeated keys (below) | as above |
+| `intersection(other)` | The keys that are in both. On a map it takes a function that makes one value of the two | m log(1 + n/m) |
+| `map.restricted_to(set)` | The entries whose keys are in the set | m log(1 + n/m) |
+| `map_common(other, make)`, `map.map_common_with_set(set, make)` | A list of what `make` returns for each pair that matches. Unlike the two above, they don't need copyable keys | m log(1 + n/m) |
+
+- **A repeated key** keeps the key that was stored first, and gets the last value. To add values up instead, pass a `combine` such as `(edit total, take more) => { total += more }`. It starts from the stored value, and takes a batch's values in their order.
+- **A slice** is a plain `[Entry<K, V>]` or `[K]` that borrows the array, so nothing is copied. It's empty if the ends are the wrong way round.
+- **An intersection** costs the same whichever side comes first, and its keys are copied from the first.
+- **A batch** only moves the entries from its lowest key on, so appending later keys is cheap. Those that it moves need a temporary second array.
+
+## Speed
+`stet build bench/main.stet -o tmp/bench` builds a benchmark. On one machine, with 8.8 million random Int keys, a lookup took about 0.5 µs and a batch of 100,000 entries about 70 ms. Intersecting them with a second set took:
+
+| Keys in the second set | `intersection` | A plain scan |
+|-:|-:|-:|
+| 1,000 | 0.07 ms | 4 ms |
+| 100,000 | 4 ms | 6 ms |
+| 8.8 million | 110 ms | 100 ms |
+
+## What's proved
+The package's own code never panics. The rest is for a valid comparison that's the same in every call and has no side effects. It's proved for keys that are compared by a rank and may tie (proved.stet), and not for every type at once.
+- Keys are strictly ascending in a new map or set, after each insertion, batch or removal, and in an intersection.
+- A lookup finds what a search from the start would, and a range has exactly the entries between its ends.
+- `insert` and `remove` do what they say to their key, and leave every other key as it was. So does `insert_with`, for one sample `combine`.
+- After a batch, the keys are exactly the old ones and the batch's, and a key that isn't in the batch keeps its value.
+- `intersection` and `restricted_to` give exactly the keys that are on both sides, with the right values.
+
+## What's only tested
+- The values that a batch leaves under its own keys, and which of two tied keys a batch or a map's insertion keeps. Both are compared with inserting one by one into a plain model.
+- The costs. Tests count the comparisons of lookups, ranges, batches and intersections.
+- Edits made through `get`, and closures that have side effects.

@@ -9,6 +9,9 @@ pub data Key { rank: Int, label: Int }
 
 pub fn by_rank(a: Key, b: Key) -> Bool { a.rank < b.rank }
 
+// The claims assume that a map or a set is ascending, and a new one is.
+claim FlatMap<Key, Int>.new().is_ascending(by_rank) and FlatSet<Key>.new().is_ascending(by_rank)
+
 pub fn use_set(edit set: FlatSet<Key>, a: Key, b: Key) {
   _ = set.range(a, b, by_rank)
   _ = set.range_inclusive(a, b, by_rank)
@@ -48,9 +51,6 @@ pub fn insert_difference(edit map: FlatMap<Key, Int>, key: Key, value: Int) {
 
   map.insert_with(key, value, by_rank, (edit stored, take added) => { stored = stored -% added })
 }
-
-// The claims assume that a map or a set is ascending, and a new one is.
-claim FlatMap<Key, Int>.new().is_ascending(by_rank) and FlatSet<Key>.new().is_ascending(by_rank)
 
 pub fn use_intersections(
   map: FlatMap<Key, Int>,
