@@ -41,8 +41,10 @@ test "a set agrees with the model after every step" (steps: List<Step>) {
 
 test "a range has the keys between its ends, for every small set" {
   set = FlatSet.of(keys_of_bits(each(0..32)), ascending)
-  low = each(-1..=5)
-  high = each(-1..=5)
-  expect set.range(low, high, ascending) == set.keys.filter(key => low <= key < high)
-  expect set.range_inclusive(low, high, ascending) == set.keys.filter(key => low <= key <= high)
+  for low in -1..=5 {
+    for high in -1..=5 {
+      expect set.range(low, high, ascending) == set.keys.filter(key => low <= key < high)
+      expect set.range_inclusive(low, high, ascending) == set.keys.filter(key => low <= key <= high)
+    }
+  }
 }
