@@ -12,5 +12,6 @@ must not panic
 import ./algorithms/intersect
 import ./algorithms/merge
 import ./algorithms/order { is_order, ties }
+import ./algorithms/search
 
 part map, set

@@ -36,21 +36,21 @@ pub fn FlatMap.is_empty(self) -> Bool { @entries.is_empty() }
 // Returns the position in `entries` of the first key that isn't before `key`, or else their size.
 pub fn FlatMap.lower_bound(self, key: K, before: fn(K, K) -> Bool) -> Size {
   claim result <= @entries.size
-  claim if @is_ascending(before) {
+  tested claim if @is_ascending(before) {
     every i, entry in @entries { (i < result) == before(entry.key, key) }
   }
 
-  @entries.partition_point(entry => before(entry.key, key))
+  search.boundary(@entries, entry => before(entry.key, key))
 }
 
 // Returns the position in `entries` of the first key that's after `key`, or else their size.
 pub fn FlatMap.upper_bound(self, key: K, before: fn(K, K) -> Bool) -> Size {
   claim result <= @entries.size
-  claim if @is_ascending(before) {
+  tested claim if @is_ascending(before) {
     every i, entry in @entries { (i >= result) == before(key, entry.key) }
   }
 
-  @entries.partition_point(entry => not before(key, entry.key))
+  search.boundary(@entries, entry => not before(key, entry.key))
 }
 
 // Borrows the entries from `low` up to but not including `high`. There are none if the ends are the

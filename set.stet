@@ -38,21 +38,21 @@ pub fn FlatSet.is_empty(self) -> Bool { @keys.is_empty() }
 // Returns the position in `keys` of the first one that isn't before `key`, or else their size.
 pub fn FlatSet.lower_bound(self, key: K, before: fn(K, K) -> Bool) -> Size {
   claim result <= @keys.size
-  claim if @is_ascending(before) {
+  tested claim if @is_ascending(before) {
     every i, stored in @keys { (i < result) == before(stored, key) }
   }
 
-  @keys.partition_point(stored => before(stored, key))
+  search.boundary(@keys, stored => before(stored, key))
 }
 
 // Returns the position in `keys` of the first one that's after `key`, or else their size.
 pub fn FlatSet.upper_bound(self, key: K, before: fn(K, K) -> Bool) -> Size {
   claim result <= @keys.size
-  claim if @is_ascending(before) {
+  tested claim if @is_ascending(before) {
     every i, stored in @keys { (i >= result) == before(key, stored) }
   }
 
-  @keys.partition_point(stored => not before(key, stored))
+  search.boundary(@keys, stored => not before(key, stored))
 }
 
 // Borrows the keys from `low` up to but not including `high`. There are none if the ends are the

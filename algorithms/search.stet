@@ -1,0 +1,63 @@
+// Binary search that waits less for memory in a long list.
+
+must not panic
+
+import hint
+
+// Much of a shorter list stays in the cache, where prefetching gains little.
+const long_size = 1 << 19
+
+// The last halvings of a long list are done on a window of one fixed size, so they can be unrolled.
+const window_levels = 14
+const window_size = (1 << window_levels) - 1
+
+// Returns the position of the first item that isn't behind, or else the size. Like std's
+// `partition_point`, it takes one comparison for each bit of the size.
+pub inline fn boundary<T>(items: [T], is_behind: fn(T) -> Bool) -> Size {
+  claim result <= items.size
+
+  // In a long list this makes just the first few probes, which all searches share and so keep in
+  // the cache.
+  var low: Size = 0, span = items.size
+  last_span = if items.size < long_size { 0 } else { window_size }
+  while span > last_span {
+    invariant low + span <= items.size
+
+    half = span >> 1
+    low = if is_behind(items[low + half]) { low + span - half } else { low }
+    span = half
+  }
+
+  if last_span == 0 { return low }
+  start = min(low, items.size - window_size)
+  start + search_window(items[start..start + window_size], is_behind)
+}
+
+fn search_window<T>(window: [T], is_behind: fn(T) -> Bool) -> Size {
+  require window.size == window_size
+  claim result <= window.size
+
+  // The compiler runs a caller's loop of searches side by side, unless it can see a prefetch in it.
+  hint.no_inline()
+  var low: Size = 0
+  for level in reverse 0..window_levels {
+    invariant low + (2 << level) - 1 <= window_size
+
+    // Asking ahead for all seven items that the next three halvings might probe makes them wait
+    // for memory only once. The last five halvings are on so few cache lines that they share a
+    // wait.
+    half = 1 << level
+    if level % 3 == 1 and level > 1 {
+      for k in 1..8 { window.prefetch(low + k * (half >> 2) - 1) }
+    }
+
+    if level == 4 {
+      window.prefetch(low)
+      window.prefetch(low + 30)
+    }
+
+    low = if is_behind(window[low + half - 1]) { low + half } else { low }
+  }
+
+  low
+}
