@@ -1,4 +1,4 @@
-// Binary search that waits less for memory in a long list.
+// Searches of a list in which the items that are behind some key come first.
 
 must not panic
 
@@ -12,7 +12,8 @@ const window_levels = 14
 const window_size = (1 << window_levels) - 1
 
 // Returns the position of the first item that isn't behind, or else the size. Like std's
-// `partition_point`, it takes one comparison for each bit of the size.
+// `partition_point`, it takes one comparison for each bit of the size, but it waits less for
+// memory in a long list.
 pub inline fn boundary<T>(items: [T], is_behind: fn(T) -> Bool) -> Size {
   claim result <= items.size
 
@@ -60,4 +61,36 @@ fn search_window<T>(window: [T], is_behind: fn(T) -> Bool) -> Size {
   }
 
   low
+}
+
+// Returns the position of the first item from `start` on that isn't behind, or else the size.
+pub inline fn catch_up<T>(items: [T], start: Size, is_behind: fn(T) -> Bool) -> Size {
+  require start <= items.size
+  claim start <= result <= items.size
+  claim result == start or is_behind(items[result - 1])
+
+  (low, high) = gallop(items, start, 1, is_behind)
+  low + items[low..high].partition_point(is_behind)
+}
+
+// Returns the lowest and the highest position that `catch_up` could then return. The stride doubles
+// until it overshoots, so the cost is logarithmic in the distance that it covers.
+pub inline fn gallop<T>(
+  items: [T],
+  start: Size,
+  first_stride: Int,
+  is_behind: fn(T) -> Bool,
+) -> (Size, Size) {
+  require start <= items.size, first_stride >= 1
+  claim start <= result.0 <= result.1 <= items.size
+  claim result.0 == start or is_behind(items[result.0 - 1])
+  claim result.1 == items.size or not is_behind(items[result.1])
+
+  var low = start, stride = first_stride
+  while stride <= items.size - low and is_behind(items[low + stride - 1]) {
+    low += stride
+    stride *= 2
+  }
+
+  (low, low + min(stride - 1, items.size - low))
 }

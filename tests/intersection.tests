@@ -34,12 +34,12 @@ test "a large set intersects with one of any size" {
   expect_same_as_scan(FlatSet.of(List.filled_by(size, _ => rng.below(10_000)), ascending), large)
 }
 
-// From 64 times the size on, the small side's keys are searched for in groups of 16.
+// From 32 times the size on, the small side's keys are searched for in groups of 64.
 test "a lopsided intersection works for every size of the last group, wherever the keys bunch" {
   var rng = random.new(1)
-  large = FlatSet.of(List.filled_by(2200, i => 2 * i), ascending)
-  (low, high) = each((-10, 4410), (-20, 20), (4380, 4420), (2000, 2040))
-  for size in 0..=36 {
+  large = FlatSet.of(List.filled_by(4200, i => 2 * i), ascending)
+  (low, high) = each((-10, 8410), (-70, 70), (8330, 8470), (4000, 4140))
+  for size in 0..=132 {
     var keys = Set<Int>()
     while keys.size < size { keys.add(low + rng.below(high - low)) }
     expect_same_as_scan(FlatSet.of(keys.keys(), ascending), large)

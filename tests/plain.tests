@@ -18,3 +18,14 @@ pub fn merged(
 
   entries
 }
+
+// Walks both lists one key at a time.
+pub fn common(left: [Int], right: [Int]) -> List<Int> {
+  var keys = List<Int>(), j = 0
+  for key in left {
+    while j < right.size and right[j] < key { j += 1 }
+    if j < right.size and right[j] == key { keys.push(key) }
+  }
+
+  keys
+}

@@ -1,0 +1,201 @@
+// Matches blocks of keys against a list that's about as dense, or up to some tens of times denser.
+// The outcome of such a comparison is a coin toss, so nothing here branches on one, and many
+// searches are under way at once.
+
+must not panic
+
+import hint
+import ./search { gallop }
+
+// A block is cut into runs. The last key of each run is found first, which leaves only a short
+// stretch to search for each of the others.
+const run_size = 8
+const run_count = 32
+pub const block_size = run_size * run_count
+
+// Every search ends with four halvings of a window of this size.
+const window_size = 16
+
+// Whether `small` starts with a whole block, whose keys all belong far enough from the end of
+// `large` for a window to fit.
+pub inline fn has_block<A, B, K>(
+  small: [A],
+  large: [B],
+  small_key: fn(A) -> read K,
+  large_key: fn(B) -> read K,
+  before: fn(K, K) -> Bool,
+) -> Bool {
+  small.size >= block_size
+    and large.size >= window_size
+    and not before(large_key(large[large.size - window_size]), small_key(small[block_size - 1]))
+}
+
+// Calls `on_match` with the positions of each pair of items whose keys tie, for one block and then
+// for as many more as the two sides keep taking turns in. Returns how much of each side it used up.
+pub inline fn match_blocks<A, B, K>(
+  small: [A],
+  large: [B],
+  small_key: fn(A) -> read K,
+  large_key: fn(B) -> read K,
+  before: fn(K, K) -> Bool,
+  on_match: fn(Size, Size),
+) -> (Size, Size) {
+  require small.size >= block_size, large.size >= window_size
+
+  var done: Size = 0, start: Size = 0
+  var places: [Size; block_size] = [0; block_size], hits = [u8(0); block_size]
+  reachable = large[..large.size - window_size]
+
+  // A first stride that's longer than a block's share of the large side is usually the last.
+  share = large.size / (small.size / block_size)
+  stride = share + share / 4 + 1
+  loop {
+    invariant done + block_size <= small.size and start <= reachable.size
+
+    last = small_key(small[done + block_size - 1])
+    (_, end) = gallop(reachable, start, stride, item => before(large_key(item), last))
+    ends = find_run_ends(small[done..], large, start, end, small_key, large_key, before)
+    count = match_runs(
+      small[done..],
+      large,
+      start,
+      ends,
+      edit places,
+      edit hits,
+      small_key,
+      large_key,
+      before,
+    )
+    for hit in hits[..count] { on_match(done + hit, places[hit]) }
+
+    takes_turns = count < block_size - run_size and ends[run_count - 1] - start >= run_size
+    done += block_size
+    start = ends[run_count - 1]
+    if not takes_turns or not has_block(small[done..], large, small_key, large_key, before) {
+      return (done, start)
+    }
+  }
+}
+
+// Returns where the last key of each run belongs in `large`, which is from `start` to `end`.
+fn find_run_ends<A, B, K>(
+  small: [A],
+  large: [B],
+  start: Size,
+  end: Size,
+  small_key: fn(A) -> read K,
+  large_key: fn(B) -> read K,
+  before: fn(K, K) -> Bool,
+) -> [Size; run_count] {
+  require small.size >= block_size, start <= end <= large.size
+  claim every n in 0..run_count { start <= result[n] <= end }
+
+  hint.no_inline()
+  var ends = [start; run_count], span = end - start
+  while span > 0 {
+    invariant every n in 0..run_count { start <= ends[n] and ends[n] + span <= end }
+
+    half = span >> 1
+    for run in 0..run_count {
+      invariant every n in 0..run_count {
+        start <= ends[n] and ends[n] + (if n < run { half } else { span }) <= end
+      }
+
+      at = ends[run]
+      key = small_key(small[run * run_size + run_size - 1])
+      ends[run] = if before(large_key(large[at + half]), key) { at + (span - half) } else { at }
+    }
+
+    span = half
+  }
+
+  ends
+}
+
+// Sets `places` to where each key of the block belongs in `large`. Lists the keys that are there at
+// the front of `hits`, and returns how many they are.
+fn match_runs<A, B, K>(
+  small: [A],
+  large: [B],
+  start: Size,
+  ends: [Size; run_count],
+  edit places: [Size; block_size],
+  edit hits: [u8; block_size],
+  small_key: fn(A) -> read K,
+  large_key: fn(B) -> read K,
+  before: fn(K, K) -> Bool,
+) -> Size {
+  require small.size >= block_size, start + window_size <= large.size
+  require every n in 0..run_count { ends[n] + window_size <= large.size }
+  claim result <= block_size
+
+  hint.no_inline()
+  covered = max(0, ends[run_count - 1] - start)
+  var count: Size = 0, low = start
+  for run in 0..run_count {
+    invariant count <= run * run_size and low + window_size <= large.size
+
+    // The processor can't foresee a search's probes, so each run fetches its share of the block
+    // after next. It asks for every eighth item, which is every cache line of a list of Ints.
+    small.prefetch(2 * block_size + run * run_size)
+    ahead = low + 2 * covered
+    large.prefetch(ahead)
+    large.prefetch(ahead + 8)
+    for n in 1..=covered / (16 * run_count) {
+      large.prefetch(ahead + 16 * n)
+      large.prefetch(ahead + 16 * n + 8)
+    }
+
+    high = ends[run]
+    var at = [low; run_size - 1], span = high - low
+    while span >= window_size {
+      invariant every n in 0..run_size - 1 {
+        at[n] + span <= high and at[n] + window_size <= large.size
+      }
+
+      half = span >> 1
+      for k in 0..run_size - 1 {
+        invariant every n in 0..run_size - 1 {
+          at[n] + (if n < k { half } else { span }) <= high
+        }
+
+        is_behind = before(large_key(large[at[k] + half]), small_key(small[run * run_size + k]))
+        at[k] = if is_behind { at[k] + (span - half) } else { at[k] }
+      }
+
+      span = half
+    }
+
+    for k in 0..run_size {
+      invariant count <= run * run_size + k
+
+      i = run * run_size + k
+      key = small_key(small[i])
+      place = if k == run_size - 1 {
+        high
+      } else {
+        search_window(large, at[k], item => before(large_key(item), key))
+      }
+
+      places[i] = place
+      hits[count] = u8(i)
+      count += Int(not before(key, large_key(large[place])))
+    }
+
+    low = high
+  }
+
+  count
+}
+
+// Returns the position of the first item in the window that isn't behind, or else its last.
+inline fn search_window<T>(items: [T], start: Size, is_behind: fn(T) -> Bool) -> Size {
+  require start + window_size <= items.size
+  claim start <= result < start + window_size
+
+  var at = start
+  at = if is_behind(items[at + 7]) { at + 8 } else { at }
+  at = if is_behind(items[at + 3]) { at + 4 } else { at }
+  at = if is_behind(items[at + 1]) { at + 2 } else { at }
+  if is_behind(items[at]) { at + 1 } else { at }
+}
