@@ -112,34 +112,49 @@ fn admit<T>(edit items: List<T>, take arrivals: List<Arrival<T>>) {
 
 // Passes the items through a queue: each joins its back, and is replaced by the one at its front.
 fn shift<T>(edit items: [T], edit queue: Deque<T>) {
-  distance = queue.size
-  if distance == 0 { return }
+  claim queue.size == old queue.size
 
-  // Over a long stretch it's quicker to carry an item in hand, dropping it `distance` places on
-  // and picking up the one that was there, than to put each in the queue.
-  var done = 0
-  loop {
-    rows = min(block_size, items.size - done) / (2 * distance)
-    if rows == 0 { break }
-    end = done + rows * 2 * distance
-    var ahead = end
-    for column in 0..distance {
-      var held = queue.pop_front() else return
-      var at = done + column
-      while at + distance < end {
-        items.prefetch(ahead)
-        ahead += 2
-        held = replace(edit items[at + distance], replace(edit items[at], held))
-        at += 2 * distance
-      }
+  if queue.is_empty() { return }
+  step = 4 * queue.size
+  var done: Size = 0
+  while items.size - done >= step {
+    invariant done <= items.size and queue.size == old queue.size
 
-      queue.push_back(held)
-    }
-
-    done = end
+    room = max(step, min(block_size, items.size - done))
+    size = room - room % step
+    shift_block(edit items[done..], size, edit queue)
+    done += size
   }
 
   for edit item in items[done..] {
-    queue.push_back(replace(edit item, queue.pop_front() else return))
+    invariant queue.size == old queue.size
+
+    queue.push_back(replace(edit item, queue.pop_front() else never))
+  }
+}
+
+// Does `shift`'s job on the first `size` items, which is a multiple of four times the queue's size.
+// It carries each of the queue's items in hand, swapping it with the one that's a queue's length
+// further on, and so on to the end of the block.
+inline fn shift_block<T>(edit items: [T], size: Size, edit queue: Deque<T>) {
+  require size <= items.size
+  claim queue.size == old queue.size
+
+  distance = queue.size
+  for column in 0..distance {
+    invariant queue.size == distance
+
+    var held = queue.pop_front() else never, at = column
+    while at + 3 * distance < size {
+      // Between them, the columns ask for every fourth item of the next block.
+      items.prefetch(at + (size + 3 * column))
+      held = replace(edit items[at], held)
+      held = replace(edit items[at + distance], held)
+      held = replace(edit items[at + 2 * distance], held)
+      held = replace(edit items[at + 3 * distance], held)
+      at += 4 * distance
+    }
+
+    queue.push_back(held)
   }
 }

@@ -19,8 +19,8 @@ fn insert_and_compare(edit map: FlatMap<Int, Text>, keys: [Int]) {
 }
 
 test "new keys shift a stretch of any length by any distance" {
-  distance = each(1, 2, 3, 7, 255, 256, 257)
-  for length in [0, 1, 2 * distance - 1, 2 * distance, 2 * distance + 1, 511, 512, 513, 1100] {
+  distance = each(1, 2, 3, 7, 127, 128, 129, 257)
+  for length in [0, 1, 4 * distance - 1, 4 * distance, 4 * distance + 1, 511, 512, 513, 1100] {
     var map = tens(length + 3)
     insert_and_compare(edit map, List.filled_by(distance, i => -1 - i) + [10 * length - 5])
   }
