@@ -13,6 +13,9 @@ const run_size = 8
 const run_count = 32
 pub const block_size = run_size * run_count
 
+// A block can't tell if gallops would have been quicker, so they get another try this often.
+const most_keys = 32 * block_size
+
 // Every search ends with four halvings of a window of this size.
 const window_size = 16
 
@@ -71,7 +74,9 @@ pub inline fn match_blocks<A, B, K>(
     takes_turns = count < block_size - run_size and ends[run_count - 1] - start >= run_size
     done += block_size
     start = ends[run_count - 1]
-    if not takes_turns or not has_block(small[done..], large, small_key, large_key, before) {
+    if not takes_turns
+        or done == most_keys
+        or not has_block(small[done..], large, small_key, large_key, before) {
       return (done, start)
     }
   }

@@ -15,7 +15,7 @@ const lopsided_ratio = 32
 const group_size = 64
 
 // A gallop's mispredicted branches take about as long as this many keys of a block.
-const gallop_cost = 16
+const gallop_cost = 8
 
 // From this size of the smaller side on, it pays to estimate the size of the result.
 const sampled_size = 1 << 16
@@ -95,7 +95,7 @@ fn leapfrog<A, B, K, R>(
   make: fn(A, B) -> R,
 ) -> List<R> {
   // The gallops so far have earned their cost once `i` reaches `due`.
-  var i: Size = 0, j: Size = 0, due = 0
+  var i: Size = 0, j: Size = 0, due = -2 * gallop_cost
   while i < small.size and j < large.size {
     a = small_key(small[i])
     b = large_key(large[j])

@@ -4,7 +4,7 @@ must not panic
 
 import ./order { ascends, has_key, is_order }
 
-// About as many items as stay in the fastest cache while `shift` makes its passes over them.
+// About as many items as stay in the fastest cache while `shift_block` makes its passes over them.
 const block_size = 512
 
 // An item with a new key, which belongs just ahead of the stored item at `place`.
@@ -40,6 +40,14 @@ pub fn insert_batch<T, K>(
 
   // The sort is stable, so tied items are combined in the order that they were given.
   batch.sort_with((a, b) => before(key_of(a), key_of(b)))
+
+  // A first batch with nothing to combine can be the list itself.
+  if items.is_empty() and not has_ties(batch, key_of, before) {
+    batch.shrink_to_fit()
+    items = batch
+    return
+  }
+
   first = batch.first() else return
 
   // Nothing is shifted until every key's place is known, so keys that are already there move
@@ -48,7 +56,7 @@ pub fn insert_batch<T, K>(
   var place = items.partition_point(item => not before(key_of(first), key_of(item)))
   var arrivals = List<Arrival<T>>()
   stride = max(1, (stored - place) / batch.size)
-  if place == stored { items.reserve(batch.size) }
+  if place == stored { items.reserve(batch.size) } else { arrivals.reserve(batch.size) }
 
   for added in take batch {
     invariant 0 <= place <= stored <= items.size
@@ -76,6 +84,14 @@ pub fn insert_batch<T, K>(
   admit(edit items, arrivals)
 }
 
+fn has_ties<T, K>(sorted: [T], key_of: fn(T) -> read K, before: fn(K, K) -> Bool) -> Bool {
+  for i in 1..sorted.size {
+    if not before(key_of(sorted[i - 1]), key_of(sorted[i])) { return true }
+  }
+
+  false
+}
+
 // Returns the position of the first item from `start` on that isn't behind, or else the size. With
 // a stride of n / m, finding m keys in order takes O(m log(1 + n / m)) comparisons.
 inline fn skip<T>(items: [T], start: Int, stride: Int, is_behind: fn(T) -> Bool) -> Size {
@@ -89,62 +105,60 @@ inline fn skip<T>(items: [T], start: Int, stride: Int, is_behind: fn(T) -> Bool)
 
 // Puts each arrival in its place, in one pass over the items from the first of those places on.
 fn admit<T>(edit items: List<T>, take arrivals: List<Arrival<T>>) {
-  // One arrival needs no queue, and std shifts a list faster than generic code can.
-  if arrivals.size == 1 and arrivals.pop() is some(only) {
-    items.insert(only.place, take only.item)
+  // std shifts a list about twice as fast as generic code can, and allocates nothing to do it.
+  first_place = (arrivals.first() else return).place
+  if arrivals.size <= 2 or (arrivals.size <= 8 and items.size - first_place <= 64) {
+    while arrivals.pop() is some(arrival) { items.insert(arrival.place, take arrival.item) }
+    return
   }
 
-  var done = (arrivals.first() else return).place
+  // `carried` has the items that belong from `at` on, ahead of the stored ones that are still
+  // there. Each round puts them down, and lifts those that they replace and any arrivals among
+  // those. `carried` and `arrivals` are in reverse order, so that their next item can be popped.
+  stored = items.size
+  var carried = List<T>(), lifted = List<T>(), at = first_place, next_place = first_place
+  carried.reserve_exact(arrivals.size)
+  lifted.reserve_exact(arrivals.size)
+  arrivals.reverse()
+  while at < stored {
+    step = 4 * carried.size
+    if 0 < step <= next_place - at {
+      room = max(step, min(block_size, next_place - at))
+      size = room - room % step
+      shift_block(edit items[at..], size, edit carried, edit lifted)
+      at += size
+    }
 
-  // An arrival pushes each later item up by one, so the queue grows by one with each of them.
-  var displaced = Deque<T>()
-  displaced.reserve(arrivals.size)
-  for arrival in take arrivals {
-    shift(edit items[done..arrival.place], edit displaced)
-    done = arrival.place
-    displaced.push_back(take arrival.item)
+    while at < stored {
+      while next_place == at and arrivals.pop() is some(arrival) {
+        lifted.push(take arrival.item)
+        next_place = arrivals.last()?.place else stored
+      }
+
+      item = carried.pop() else break
+      lifted.push(replace(edit items[at], item))
+      at += 1
+    }
+
+    while carried.pop() is some(item) { items.push(item) }
+    lifted.reverse()
+    swap(edit carried, edit lifted)
   }
 
-  shift(edit items[done..], edit displaced)
-  items.reserve(displaced.size)
-  while displaced.pop_front() is some(item) { items.push(item) }
+  while carried.pop() is some(item) { items.push(item) }
 }
 
-// Passes the items through a queue: each joins its back, and is replaced by the one at its front.
-fn shift<T>(edit items: [T], edit queue: Deque<T>) {
-  claim queue.size == old queue.size
-
-  if queue.is_empty() { return }
-  step = 4 * queue.size
-  var done: Size = 0
-  while items.size - done >= step {
-    invariant done <= items.size and queue.size == old queue.size
-
-    room = max(step, min(block_size, items.size - done))
-    size = room - room % step
-    shift_block(edit items[done..], size, edit queue)
-    done += size
-  }
-
-  for edit item in items[done..] {
-    invariant queue.size == old queue.size
-
-    queue.push_back(replace(edit item, queue.pop_front() else never))
-  }
-}
-
-// Does `shift`'s job on the first `size` items, which is a multiple of four times the queue's size.
-// It carries each of the queue's items in hand, swapping it with the one that's a queue's length
-// further on, and so on to the end of the block.
-inline fn shift_block<T>(edit items: [T], size: Size, edit queue: Deque<T>) {
+// Does many rounds of `admit` at once, over `size` items with no arrivals among them. That has to
+// be a multiple of four times the number carried. Each carried item is swapped with the one that
+// it replaces, that with the one a round further on, and so on to the end of the block.
+inline fn shift_block<T>(edit items: [T], size: Size, edit carried: List<T>, edit lifted: List<T>) {
   require size <= items.size
-  claim queue.size == old queue.size
 
-  distance = queue.size
+  distance = carried.size
   for column in 0..distance {
-    invariant queue.size == distance
+    invariant carried.size == distance - column
 
-    var held = queue.pop_front() else never, at = column
+    var held = carried.pop() else never, at = column
     while at + 3 * distance < size {
       // Between them, the columns ask for every fourth item of the next block.
       items.prefetch(at + (size + 3 * column))
@@ -155,6 +169,6 @@ inline fn shift_block<T>(edit items: [T], size: Size, edit queue: Deque<T>) {
       at += 4 * distance
     }
 
-    queue.push_back(held)
+    lifted.push(held)
   }
 }

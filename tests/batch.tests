@@ -45,3 +45,18 @@ test "a batch's keys may bunch anywhere, and repeat" (seed: u64, size: u8) {
   width = 1 << rng.below(15)
   insert_and_compare(edit map, List.filled_by(size, _ => low + rng.below(width)))
 }
+
+test "a few new keys go to the right places, near the end or far from it" {
+  var rng = random.new(1)
+  size = each(1, 63, 64, 65, 66, 200)
+  for count in 1..=10 {
+    var map = tens(size)
+    insert_and_compare(edit map, [-5] + List.filled_by(count - 1, _ => 10 * rng.below(size) - 5))
+  }
+}
+
+test "a first batch is combined wherever its only repeat is" {
+  repeat = each(0..5)
+  var map = FlatMap<Int, Text>.new()
+  insert_and_compare(edit map, [4, 2, repeat, 0, 3, 1])
+}
