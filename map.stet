@@ -36,7 +36,7 @@ pub fn FlatMap.is_empty(self) -> Bool { @entries.is_empty() }
 // Returns the position in `entries` of the first key that isn't before `key`, or else their size.
 pub fn FlatMap.lower_bound(self, key: K, before: fn(K, K) -> Bool) -> Size {
   claim result <= @entries.size
-  tested claim if @is_ascending(before) {
+  claim if @is_ascending(before) {
     every i, entry in @entries { (i < result) == before(entry.key, key) }
   }
 
@@ -46,7 +46,7 @@ pub fn FlatMap.lower_bound(self, key: K, before: fn(K, K) -> Bool) -> Size {
 // Returns the position in `entries` of the first key that's after `key`, or else their size.
 pub fn FlatMap.upper_bound(self, key: K, before: fn(K, K) -> Bool) -> Size {
   claim result <= @entries.size
-  tested claim if @is_ascending(before) {
+  claim if @is_ascending(before) {
     every i, entry in @entries { (i >= result) == before(key, entry.key) }
   }
 

@@ -38,7 +38,7 @@ pub fn FlatSet.is_empty(self) -> Bool { @keys.is_empty() }
 // Returns the position in `keys` of the first one that isn't before `key`, or else their size.
 pub fn FlatSet.lower_bound(self, key: K, before: fn(K, K) -> Bool) -> Size {
   claim result <= @keys.size
-  tested claim if @is_ascending(before) {
+  claim if @is_ascending(before) {
     every i, stored in @keys { (i < result) == before(stored, key) }
   }
 
@@ -48,7 +48,7 @@ pub fn FlatSet.lower_bound(self, key: K, before: fn(K, K) -> Bool) -> Size {
 // Returns the position in `keys` of the first one that's after `key`, or else their size.
 pub fn FlatSet.upper_bound(self, key: K, before: fn(K, K) -> Bool) -> Size {
   claim result <= @keys.size
-  tested claim if @is_ascending(before) {
+  claim if @is_ascending(before) {
     every i, stored in @keys { (i >= result) == before(key, stored) }
   }
 

@@ -54,6 +54,7 @@ pub inline fn match_blocks<A, B, K>(
   stride = share + share / 4 + 1
   loop {
     invariant done + block_size <= small.size and start <= reachable.size
+    decreases small.size - done
 
     last = small_key(small[done + block_size - 1])
     (_, end) = gallop(reachable, start, stride, item => before(large_key(item), last))
@@ -133,12 +134,14 @@ fn match_runs<A, B, K>(
   require small.size >= block_size, start + window_size <= large.size
   require every n in 0..run_count { ends[n] + window_size <= large.size }
   claim result <= block_size
+  claim every n in 0..block_size { places[n] < large.size }
 
   hint.no_inline()
   covered = max(0, ends[run_count - 1] - start)
   var count: Size = 0, low = start
   for run in 0..run_count {
     invariant count <= run * run_size and low + window_size <= large.size
+    invariant every n in 0..run * run_size { places[n] < large.size }
 
     // The processor can't foresee a search's probes, so each run fetches its share of the block
     // after next. It asks for every eighth item, which is every cache line of a list of Ints.
@@ -173,6 +176,7 @@ fn match_runs<A, B, K>(
 
     for k in 0..run_size {
       invariant count <= run * run_size + k
+      invariant every n in 0..run * run_size + k { places[n] < large.size }
 
       i = run * run_size + k
       key = small_key(small[i])

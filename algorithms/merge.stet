@@ -60,6 +60,7 @@ pub fn insert_batch<T, K>(
 
   for added in take batch {
     invariant 0 <= place <= stored <= items.size
+    invariant every arrival in arrivals { arrival.place <= stored }
 
     place = skip(items[..stored], place, stride, item => not before(key_of(added), key_of(item)))
     if place == stored {
@@ -105,24 +106,44 @@ inline fn skip<T>(items: [T], start: Int, stride: Int, is_behind: fn(T) -> Bool)
 
 // Puts each arrival in its place, in one pass over the items from the first of those places on.
 fn admit<T>(edit items: List<T>, take arrivals: List<Arrival<T>>) {
+  require every arrival in arrivals { arrival.place <= items.size }
+
   // std shifts a list about twice as fast as generic code can, and allocates nothing to do it.
-  first_place = (arrivals.first() else return).place
-  if arrivals.size <= 2 or (arrivals.size <= 8 and items.size - first_place <= 64) {
-    while arrivals.pop() is some(arrival) { items.insert(arrival.place, take arrival.item) }
+  if arrivals.size > 8 or (arrivals.size > 2 and items.size - arrivals[0].place > 64) {
+    admit_in_rounds(edit items, arrivals)
     return
   }
 
-  // `carried` has the items that belong from `at` on, ahead of the stored ones that are still
-  // there. Each round puts them down, and lifts those that they replace and any arrivals among
-  // those. `carried` and `arrivals` are in reverse order, so that their next item can be popped.
-  stored = items.size
-  var carried = List<T>(), lifted = List<T>(), at = first_place, next_place = first_place
+  while arrivals.pop() is some(last) {
+    invariant every arrival in arrivals { arrival.place <= items.size }
+
+    items.insert(last.place, take last.item)
+  }
+}
+
+// `carried` has the items that belong from `at` on, ahead of the stored ones that are still there.
+// Each round puts them down, and lifts those that they replace and any arrivals among those.
+fn admit_in_rounds<T>(edit items: List<T>, take arrivals: List<Arrival<T>>) {
+  require arrivals.size > 0, every arrival in arrivals { arrival.place <= items.size }
+
+  var carried = List<T>(), lifted = List<T>()
   carried.reserve_exact(arrivals.size)
   lifted.reserve_exact(arrivals.size)
+
+  // `arrivals` and `carried` are in reverse order, so that their next item can be popped.
   arrivals.reverse()
+  first = arrivals.pop() else never
+  stored = items.size
+  var at = first.place, next_place = arrivals.last()?.place else stored
+  carried.push(take first.item)
   while at < stored {
+    invariant next_place <= stored <= items.size and (carried.size > 0 or at >= stored)
+    invariant every arrival in arrivals { arrival.place <= stored }
+    decreases stored - at
+
+    spec round_start = at
     step = 4 * carried.size
-    if 0 < step <= next_place - at {
+    if step <= next_place - at {
       room = max(step, min(block_size, next_place - at))
       size = room - room % step
       shift_block(edit items[at..], size, edit carried, edit lifted)
@@ -130,8 +151,15 @@ fn admit<T>(edit items: List<T>, take arrivals: List<Arrival<T>>) {
     }
 
     while at < stored {
-      while next_place == at and arrivals.pop() is some(arrival) {
-        lifted.push(take arrival.item)
+      invariant next_place <= stored <= items.size and round_start <= at
+      invariant if at == round_start { carried.size > 0 } else { lifted.size > 0 }
+      invariant every arrival in arrivals { arrival.place <= stored }
+
+      while next_place == at and arrivals.pop() is some(next) {
+        invariant next_place <= stored and (at == round_start or lifted.size > 0)
+        invariant every arrival in arrivals { arrival.place <= stored }
+
+        lifted.push(take next.item)
         next_place = arrivals.last()?.place else stored
       }
 
@@ -148,15 +176,16 @@ fn admit<T>(edit items: List<T>, take arrivals: List<Arrival<T>>) {
   while carried.pop() is some(item) { items.push(item) }
 }
 
-// Does many rounds of `admit` at once, over `size` items with no arrivals among them. That has to
+// Does many rounds at once, over `size` items with no arrivals among them. That has to
 // be a multiple of four times the number carried. Each carried item is swapped with the one that
 // it replaces, that with the one a round further on, and so on to the end of the block.
 inline fn shift_block<T>(edit items: [T], size: Size, edit carried: List<T>, edit lifted: List<T>) {
   require size <= items.size
+  claim lifted.size == old lifted.size + old carried.size
 
   distance = carried.size
   for column in 0..distance {
-    invariant carried.size == distance - column
+    invariant carried.size == distance - column and lifted.size == old lifted.size + column
 
     var held = carried.pop() else never, at = column
     while at + 3 * distance < size {

@@ -1,4 +1,5 @@
-// The plain scan that an intersection is proved to agree with. None of this is compiled.
+// The plain scan that an intersection is claimed to agree with, and lemmas for proving that. None
+// of this is compiled.
 import ./order { ascends, is_order, ties }
 
 // Walks both lists one item at a time, and lists the pairs whose keys tie.

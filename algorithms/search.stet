@@ -16,6 +16,7 @@ const window_size = (1 << window_levels) - 1
 // memory in a long list.
 pub inline fn boundary<T>(items: [T], is_behind: fn(T) -> Bool) -> Size {
   claim result <= items.size
+  claim if items.is_partitioned(is_behind) { is_boundary_within(items, result, result, is_behind) }
 
   // In a long list this makes just the first few probes, which all searches share and so keep in
   // the cache.
@@ -23,6 +24,9 @@ pub inline fn boundary<T>(items: [T], is_behind: fn(T) -> Bool) -> Size {
   last_span = if items.size < long_size { 0 } else { window_size }
   while span > last_span {
     invariant low + span <= items.size
+    invariant if items.is_partitioned(is_behind) {
+      is_boundary_within(items, low, low + span, is_behind)
+    }
 
     half = span >> 1
     low = if is_behind(items[low + half]) { low + span - half } else { low }
@@ -37,17 +41,23 @@ pub inline fn boundary<T>(items: [T], is_behind: fn(T) -> Bool) -> Size {
 fn search_window<T>(window: [T], is_behind: fn(T) -> Bool) -> Size {
   require window.size == window_size
   claim result <= window.size
+  claim result == 0 or is_behind(window[result - 1])
+  claim result == window.size or not is_behind(window[result])
 
   // The compiler runs a caller's loop of searches side by side, unless it can see a prefetch in it.
   hint.no_inline()
   var low: Size = 0
-  for level in reverse 0..window_levels {
-    invariant low + (2 << level) - 1 <= window_size
+  for done in 0..window_levels {
+    invariant low + (1 << (window_levels - done)) - 1 <= window_size
+    invariant low == 0 or is_behind(window[low - 1])
+    invariant low + (1 << (window_levels - done)) - 1 == window_size
+      or not is_behind(window[low + (1 << (window_levels - done)) - 1])
 
-    // Asking ahead for all seven items that the next three halvings might probe makes them wait
-    // for memory only once. The last five halvings are on so few cache lines that they share a
-    // wait.
+    level = window_levels - 1 - done
     half = 1 << level
+
+    // Asking ahead for all seven items that the next three halvings might probe makes them wait for
+    // memory only once. The last five halvings are on so few cache lines that they share a wait.
     if level % 3 == 1 and level > 1 {
       for k in 1..8 { window.prefetch(low + k * (half >> 2) - 1) }
     }
@@ -93,4 +103,16 @@ pub inline fn gallop<T>(
   }
 
   (low, low + min(stride - 1, items.size - low))
+}
+
+// Whether every item ahead of `low` is behind, and none from `high` on is.
+inline spec fn is_boundary_within<T>(
+  items: [T],
+  low: Int,
+  high: Int,
+  is_behind: fn(T) -> Bool,
+) -> Bool {
+  every i in 0..items.size {
+    (i >= low or is_behind(items[i])) and (i < high or not is_behind(items[i]))
+  }
 }

@@ -103,6 +103,9 @@ fn any_word(edit rng: random.Rng) -> Text {
   word
 }
 
+// Inside the package, `must not panic` covers what's passed to it, so this can't be a plain `+=`.
+fn add_count(edit count: Int, take more: Int) { count = count.saturating_add(more) }
+
 fn words() {
   var rng = random.new(3), counting = 0s, looking_up = 0s
   vocabulary = List.filled_by(vocabulary_size, _ => any_word(edit rng))
@@ -114,7 +117,7 @@ fn words() {
       })
 
       start = Clock.monotonic()
-      counts.insert_batch_with(batch, alphabetical, (edit count, take more) => { count += more })
+      counts.insert_batch_with(batch, alphabetical, add_count)
       counting += Clock.monotonic() - start
     }
 
