@@ -4,7 +4,6 @@
 
 must not panic
 
-import hint
 import ./search { gallop }
 
 // A block is cut into runs. The last key of each run is found first, which leaves only a short
@@ -96,7 +95,6 @@ fn find_run_ends<A, B, K>(
   require small.size >= block_size, start <= end <= large.size
   claim every n in 0..run_count { start <= result[n] <= end }
 
-  hint.no_inline()
   var ends = [start; run_count], span = end - start
   while span > 0 {
     invariant every n in 0..run_count { start <= ends[n] and ends[n] + span <= end }
@@ -136,7 +134,6 @@ fn match_runs<A, B, K>(
   claim result <= block_size
   claim every n in 0..block_size { places[n] < large.size }
 
-  hint.no_inline()
   covered = max(0, ends[run_count - 1] - start)
   var count: Size = 0, low = start
   for run in 0..run_count {

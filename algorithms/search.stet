@@ -2,8 +2,6 @@
 
 must not panic
 
-import hint
-
 // Much of a shorter list stays in the cache, where prefetching gains little.
 const long_size = 1 << 19
 
@@ -38,14 +36,14 @@ pub inline fn boundary<T>(items: [T], is_behind: fn(T) -> Bool) -> Size {
   start + search_window(items[start..start + window_size], is_behind)
 }
 
-fn search_window<T>(window: [T], is_behind: fn(T) -> Bool) -> Size {
+// This has no vectors, and says `simd` because such a function isn't inlined. The compiler runs a
+// caller's loop of short searches side by side, but only if it can't see a prefetch in the loop.
+simd fn search_window<T>(window: [T], is_behind: fn(T) -> Bool) -> Size {
   require window.size == window_size
   claim result <= window.size
   claim result == 0 or is_behind(window[result - 1])
   claim result == window.size or not is_behind(window[result])
 
-  // The compiler runs a caller's loop of searches side by side, unless it can see a prefetch in it.
-  hint.no_inline()
   var low: Size = 0
   for done in 0..window_levels {
     invariant low + (1 << (window_levels - done)) - 1 <= window_size
