@@ -125,6 +125,7 @@ fn admit<T>(edit items: List<T>, take arrivals: List<Arrival<T>>) {
 // Each round puts them down, and lifts those that they replace and any arrivals among those.
 fn admit_in_rounds<T>(edit items: List<T>, take arrivals: List<Arrival<T>>) {
   require arrivals.size > 0, every arrival in arrivals { arrival.place <= items.size }
+  claim terminates
 
   var carried = List<T>(), lifted = List<T>()
   carried.reserve_exact(arrivals.size)

@@ -1,0 +1,45 @@
+#!/bin/sh
+# Runs the benchmarks at full size, which the tests can't reach, and compares their answers with
+# those that the package gave before it was tuned.
+set -e
+work=$(mktemp -d)
+trap 'rm -rf "$work"' EXIT
+
+stet build bench/load.stet -o "$work/load"
+stet build bench/odd.stet -o "$work/odd"
+{
+  "$work/load" search
+  "$work/load" weather
+  "$work/load" words
+  "$work/odd"
+} > "$work/answers"
+
+diff - "$work/answers" <<'END'
+39060051 keys, 353395165 found, 38887859810
+9999641 readings, 300690389341
+305770 words, 10579256659
+306127 words, 10558072210
+305553 words, 10573506566
+305999 words, 10626737292
+tiny: of 9050776
+tiny: batch 15997771
+tiny: has 4480471
+tiny: intersection 2101005
+the same keys 50000000
+nearly the same 49495650
+runs of 1 in turn 0
+runs of 30 in turn 0
+runs of 1000 in turn 0
+one key and a million 500000
+texts 653900
+a sorted list 40000000
+1 new keys anywhere 20000010
+3 new keys anywhere 20000030
+1000 new keys anywhere 20010000
+100000 new keys anywhere 20974940
+2000000 new keys anywhere 32640540
+lookups of wide entries 149902615481
+lookups in a million texts 149845
+a list of lookups in 100000 1000627
+a list of lookups in 4000000 999924
+END
