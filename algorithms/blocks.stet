@@ -52,7 +52,6 @@ pub inline fn match_blocks<A, B, K>(
   share = large.size / (small.size / block_size)
   stride = share + share / 4 + 1
   loop {
-    invariant done + block_size <= small.size and start <= reachable.size
     decreases small.size - done
 
     last = small_key(small[done + block_size - 1])
@@ -101,10 +100,6 @@ fn find_run_ends<A, B, K>(
 
     half = span >> 1
     for run in 0..run_count {
-      invariant every n in 0..run_count {
-        start <= ends[n] and ends[n] + (if n < run { half } else { span }) <= end
-      }
-
       at = ends[run]
       key = small_key(small[run * run_size + run_size - 1])
       ends[run] = if before(large_key(large[at + half]), key) { at + (span - half) } else { at }

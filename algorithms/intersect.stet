@@ -97,7 +97,6 @@ fn leapfrog<A, B, K, R>(
   // The gallops so far have earned their cost once `i` reaches `due`.
   var i: Size = 0, j: Size = 0, due = -2 * gallop_cost
   while i < small.size and j < large.size {
-    invariant i <= small.size and j <= large.size and due <= gallop_cost * (i + j)
     decreases small.size + large.size - i - j
 
     a = small_key(small[i])

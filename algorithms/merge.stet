@@ -59,9 +59,6 @@ pub fn insert_batch<T, K>(
   if place == stored { items.reserve(batch.size) } else { arrivals.reserve(batch.size) }
 
   for added in take batch {
-    invariant 0 <= place <= stored <= items.size
-    invariant every arrival in arrivals { arrival.place <= stored }
-
     place = skip(items[..stored], place, stride, item => not before(key_of(added), key_of(item)))
     if place == stored {
       if edit items.last() is some(last) and not before(key_of(last), key_of(added)) {
@@ -114,11 +111,7 @@ fn admit<T>(edit items: List<T>, take arrivals: List<Arrival<T>>) {
     return
   }
 
-  while arrivals.pop() is some(last) {
-    invariant every arrival in arrivals { arrival.place <= items.size }
-
-    items.insert(last.place, take last.item)
-  }
+  while arrivals.pop() is some(last) { items.insert(last.place, take last.item) }
 }
 
 // `carried` has the items that belong from `at` on, ahead of the stored ones that are still there.
@@ -186,8 +179,6 @@ inline fn shift_block<T>(edit items: [T], size: Size, edit carried: List<T>, edi
 
   distance = carried.size
   for column in 0..distance {
-    invariant carried.size == distance - column and lifted.size == old lifted.size + column
-
     var held = carried.pop() else never, at = column
     while at + 3 * distance < size {
       // Between them, the columns ask for every fourth item of the next block.

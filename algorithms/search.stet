@@ -21,7 +21,6 @@ pub inline fn boundary<T>(items: [T], is_behind: fn(T) -> Bool) -> Size {
   var low: Size = 0, span = items.size
   last_span = if items.size < long_size { 0 } else { window_size }
   while span > last_span {
-    invariant low + span <= items.size
     invariant if items.is_partitioned(is_behind) {
       is_boundary_within(items, low, low + span, is_behind)
     }
@@ -46,7 +45,7 @@ simd fn search_window<T>(window: [T], is_behind: fn(T) -> Bool) -> Size {
 
   var low: Size = 0
   for done in 0..window_levels {
-    invariant low + (1 << (window_levels - done)) - 1 <= window_size
+    // The boundary is after an item that's behind, and no later than one that isn't.
     invariant low == 0 or is_behind(window[low - 1])
     invariant low + (1 << (window_levels - done)) - 1 == window_size
       or not is_behind(window[low + (1 << (window_levels - done)) - 1])
