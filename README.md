@@ -54,26 +54,41 @@ Here n is the size of the map or set, or of the larger side, and m is that of th
 - **A repeated key** keeps the key that was stored first, and gets the last value. To add values up instead, pass a `combine` such as `(edit total, take more) => { total += more }`. It starts from the stored value, and takes a batch's values in their order.
 - **A slice** is a plain `[Entry<K, V>]` or `[K]` that borrows the array, so nothing is copied. It's empty if the ends are the wrong way round.
 - **An intersection** costs the same whichever side comes first, and its keys are copied from the first.
-- **A batch** only moves the entries from its lowest key on, so appending later keys is cheap. Those that it moves need a temporary second array.
+- **A batch** only moves the entries from its lowest new key on, so it's cheap to append later keys or to change the values of keys that are there. It works in place, with temporary memory in proportion to the batch.
 
 ## Speed
-`stet build bench/main.stet -o tmp/bench` builds a benchmark. On one machine, with 8.8 million random Int keys, a lookup took about 0.5 µs and a batch of 100,000 entries about 70 ms. Intersecting them with a second set took:
+Build a benchmark with `stet build bench/load.stet -o tmp/load`. On one machine, whose times vary by a fifth from run to run:
+
+| `tmp/load …` | What it does | Time | Peak memory |
+|-|-|-:|-:|
+| `search` | Builds 2,000 sets from 41 million unsorted Ints | 1.0 s | 348 MB, of which 305 are keys |
+| | Intersects 4,000 pairs of them, from alike in size to 2,000 to 1 | 3.4 s | |
+| `weather` | Grows a log to 10 million readings, 1,000 at a time with 1% late | 0.5 s | 158 MB, of which 156 are entries |
+| | Takes 300 batches of corrections | 0.5 s | |
+| | Answers 3 million lookups | 0.6 s | |
+| | Adds up a million ranges of 600 readings | 1.1 s | |
+| `words` | Counts 8 million words, in batches of 100,000 | 2.0 s | 57 MB, mostly the input |
+| | Looks up 4 million words among 300,000 | 1.8 s | |
+
+With Text keys, most of the time goes to the comparisons. bench/odd.stet times tiny and unusual inputs, and bench/main.stet intersects 8.8 million random Int keys with a second set:
 
 | Keys in the second set | `intersection` | A plain scan |
 |-:|-:|-:|
-| 1,000 | 0.07 ms | 4 ms |
-| 100,000 | 4 ms | 6 ms |
-| 8.8 million | 110 ms | 100 ms |
+| 1,000 | 0.03 ms | 4 ms |
+| 100,000 | 2 ms | 6 ms |
+| 8.8 million | 35 ms | 110 ms |
 
 ## What's proved
-The package's own code never panics. The rest is for a valid comparison that's the same in every call and has no side effects. It's proved for keys that are compared by a rank and may tie (proved.stet), and not for every type at once.
-- Keys are strictly ascending in a new map or set, after each insertion, batch or removal, and in an intersection.
-- A lookup finds what a search from the start would, and a range has exactly the entries between its ends.
-- `insert` and `remove` do what they say to their key, and leave every other key as it was. So does `insert_with`, for one sample `combine`.
-- After a batch, the keys are exactly the old ones and the batch's, and a key that isn't in the batch keeps its value.
-- `intersection` and `restricted_to` give exactly the keys that are on both sides, with the right values.
+The package's own code never panics, and a batch's merge and an intersection always end. The rest is for a valid comparison that's the same in every call and has no side effects. It's proved for keys that are compared by a rank and may tie (proved.stet), and not for every type at once.
+- An empty map or set is in order. If the keys are strictly ascending, they still are after a single insertion or removal.
+- If the keys are strictly ascending, a lookup finds what a search from the start would, and a range has exactly the entries between its ends.
+- If they are, `insert` and `remove` do what they say to their key, and leave every other key as it was. So does `insert_with`, for one sample `combine`.
 
 ## What's only tested
-- The values that a batch leaves under its own keys, and which of two tied keys a batch or a map's insertion keeps. Both are compared with inserting one by one into a plain model.
+- What a batch does, including `of`: that it leaves the keys strictly ascending, adds just its own keys with the right values, and leaves the others alone. That's compared with inserting one by one into a plain model, and for long lists with sorting everything together.
+- What an intersection gives: exactly the keys that are on both sides, in order and with the right values. That's compared with a plain scan.
+- Which of two tied keys a batch or a map's insertion keeps.
 - The costs. Tests count the comparisons of lookups, ranges, batches and intersections.
 - Edits made through `get`, and closures that have side effects.
+
+test/answers.sh also checks the answers of bench/load.stet and bench/odd.stet at full size.
