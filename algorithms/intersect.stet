@@ -4,8 +4,8 @@
 must not panic
 
 import ./blocks
-import ./order { ascends, is_order, ties }
-import ./scan { scan }
+import ./order { ascends, belongs_within, both_ascend, is_order, ties }
+import ./scan { scan, scanned, skip_right, take_first }
 import ./search { catch_up, gallop }
 
 // At about this ratio of sizes, `search_in_groups` becomes faster than `leapfrog`.
@@ -31,10 +31,12 @@ pub fn map_common<A, B, K, R>(
 ) -> List<R> {
   spec is_valid =
     is_order(before) and ascends(left, left_key, before) and ascends(right, right_key, before)
-  spec scanned = scan(left, right, left_key, right_key, before)
   spec common = left.filter(a => right.any(b => ties(left_key(a), right_key(b), before)))
 
-  tested claim if is_valid { identical(result, scanned.map(pair => make(pair.0, pair.1))) }
+  tested claim if is_valid {
+    identical(result, scanned(left, right, left_key, right_key, before, make))
+  }
+
   tested claim if is_valid {
     result.size == common.size and every i, a in common {
       any b in right {
@@ -142,9 +144,21 @@ fn search_in_groups<A, B, K, R>(
   before: fn(K, K) -> Bool,
   make: fn(A, B) -> R,
 ) -> List<R> {
+  spec is_valid = both_ascend(small, large, small_key, large_key, before)
+  spec wanted = scanned(small, large, small_key, large_key, before, make)
+
+  claim if is_valid { identical(result, wanted) }
+
   var made = List<R>(), done: Size = 0, start: Size = 0
   while done < small.size and start < large.size {
     invariant done <= small.size and start <= large.size
+    invariant if is_valid {
+      identical(made + scanned(small[done..], large, small_key, large_key, before, make), wanted)
+    }
+
+    invariant if is_valid and done < small.size {
+      belongs_within(large, start, large.size, small_key(small[done]), large_key, before)
+    }
 
     group = small[done..min(done + group_size, small.size)]
     last = small_key(group[group.size - 1])
@@ -157,11 +171,24 @@ fn search_in_groups<A, B, K, R>(
     var positions = [start; group_size], span = end - start
     while span > 0 {
       invariant every n in 0..group.size { start <= positions[n] and positions[n] + span <= end }
+      invariant if is_valid {
+        every n in 0..group.size {
+          high = positions[n] + span
+          belongs_within(large, positions[n], high, small_key(group[n]), large_key, before)
+        }
+      }
 
       half = span >> 1
       for k, item in group {
         invariant every n in 0..group.size {
           start <= positions[n] and positions[n] + (if n < k { half } else { span }) <= end
+        }
+
+        invariant if is_valid {
+          every n in 0..group.size {
+            high = positions[n] + if n < k { half } else { span }
+            belongs_within(large, positions[n], high, small_key(group[n]), large_key, before)
+          }
         }
 
         at = positions[k]
@@ -173,7 +200,18 @@ fn search_in_groups<A, B, K, R>(
     }
 
     for k, item in group {
+      invariant if is_valid {
+        identical(
+          made + scanned(small[done + k..], large, small_key, large_key, before, make),
+          wanted,
+        )
+      }
+
       at = positions[k]
+      proof if is_valid {
+        take_first(small[done + k..], large, at, small_key, large_key, before)
+      }
+
       if at < large.size and not before(small_key(item), large_key(large[at])) {
         made.push(make(item, large[at]))
       }
@@ -181,6 +219,10 @@ fn search_in_groups<A, B, K, R>(
 
     done += group.size
     start = positions[group.size - 1]
+  }
+
+  proof if is_valid {
+    skip_right(small[done..], large, start, small_key, large_key, before)
   }
 
   made

@@ -32,3 +32,28 @@ pub spec fn has_key<T, K>(
 ) -> Bool {
   items.any(item => ties(key_of(item), key, before))
 }
+
+// Whether `key` belongs at a position from `low` to `high` in an ascending list.
+pub inline spec fn belongs_within<T, K>(
+  items: [T],
+  low: Int,
+  high: Int,
+  key: K,
+  key_of: fn(T) -> read K,
+  before: fn(K, K) -> Bool,
+) -> Bool {
+  0 <= low <= high <= items.size
+    and (low == 0 or before(key_of(items[low - 1]), key))
+    and (high == items.size or not before(key_of(items[high]), key))
+}
+
+// What an intersection's claims assume: `before` is a valid order, and both lists ascend by it.
+pub inline spec fn both_ascend<A, B, K>(
+  left: [A],
+  right: [B],
+  left_key: fn(A) -> read K,
+  right_key: fn(B) -> read K,
+  before: fn(K, K) -> Bool,
+) -> Bool {
+  is_order(before) and ascends(left, left_key, before) and ascends(right, right_key, before)
+}

@@ -23,6 +23,18 @@ pub spec fn scan<A, B, K>(
   }
 }
 
+// What `make` gives for each of those pairs.
+pub inline spec fn scanned<A, B, K, R>(
+  left: [A],
+  right: [B],
+  left_key: fn(A) -> read K,
+  right_key: fn(B) -> read K,
+  before: fn(K, K) -> Bool,
+  make: fn(A, B) -> R,
+) -> [R] {
+  scan(left, right, left_key, right_key, before).map(pair => make(pair.0, pair.1))
+}
+
 // Items that are behind the other side's first can be skipped all at once.
 pub proof fn skip_left<A, B, K>(
   left: [A],
