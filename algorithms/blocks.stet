@@ -4,6 +4,8 @@
 
 must not panic
 
+import ./order { belongs_within, both_ascend, has_key }
+import ./scan { scan, scanned, skip_right, take_first }
 import ./search { gallop }
 
 // A block is cut into runs. The last key of each run is found first, which leaves only a short
@@ -32,17 +34,31 @@ pub inline fn has_block<A, B, K>(
     and not before(large_key(large[large.size - window_size]), small_key(small[block_size - 1]))
 }
 
-// Calls `on_match` with the positions of each pair of items whose keys tie, for one block and then
-// for as many more as the two sides keep taking turns in. Returns how much of each side it used up.
-pub inline fn match_blocks<A, B, K>(
+// Adds what `make` gives for each pair of items whose keys tie, for one block and then for as many
+// more as the two sides keep taking turns in. Returns the longer list, and how much of each side
+// it used up.
+pub inline fn match_blocks<A, B, K, R>(
   small: [A],
   large: [B],
+  take made: List<R>,
   small_key: fn(A) -> read K,
   large_key: fn(B) -> read K,
   before: fn(K, K) -> Bool,
-  on_match: fn(Size, Size),
-) -> (Size, Size) {
+  make: fn(A, B) -> R,
+) -> (List<R>, Size, Size) {
   require small.size >= block_size, large.size >= window_size
+
+  spec is_valid = both_ascend(small, large, small_key, large_key, before)
+    and not before(large_key(large[large.size - window_size]), small_key(small[block_size - 1]))
+  spec wanted = old made + scanned(small, large, small_key, large_key, before, make)
+
+  claim 0 < result.1 <= small.size and result.2 <= large.size
+  claim if is_valid {
+    identical(
+      result.0 + scanned(small[result.1..], large[result.2..], small_key, large_key, before, make),
+      wanted,
+    )
+  }
 
   var done: Size = 0, start: Size = 0
   var places: [Size; block_size] = [0; block_size], hits = [u8(0); block_size]
@@ -52,6 +68,16 @@ pub inline fn match_blocks<A, B, K>(
   share = large.size / (small.size / block_size)
   stride = share + share / 4 + 1
   loop {
+    invariant done + block_size <= small.size and start + window_size <= large.size
+    invariant if is_valid {
+      identical(made + scanned(small[done..], large, small_key, large_key, before, make), wanted)
+    }
+
+    invariant if is_valid {
+      belongs_within(large, start, large.size, small_key(small[done]), large_key, before)
+        and not before(large_key(large[reachable.size]), small_key(small[done + block_size - 1]))
+    }
+
     decreases small.size - done
 
     last = small_key(small[done + block_size - 1])
@@ -68,7 +94,19 @@ pub inline fn match_blocks<A, B, K>(
       large_key,
       before,
     )
-    for hit in hits[..count] { on_match(done + hit, places[hit]) }
+    spec earlier = made
+    for n, hit in hits[..count] {
+      invariant made.size == earlier.size + n and identical(made[..earlier.size], earlier)
+      invariant every h in 0..n {
+        identical(made[earlier.size + h], make(small[done + hits[h]], large[places[hits[h]]]))
+      }
+
+      made.push(make(small[done + hit], large[places[hit]]))
+    }
+
+    proof if is_valid {
+      take_hits(small[done..], large, places, block_size, small_key, large_key, before)
+    }
 
     takes_turns = count < block_size - run_size and ends[run_count - 1] - start >= run_size
     done += block_size
@@ -76,7 +114,11 @@ pub inline fn match_blocks<A, B, K>(
     if not takes_turns
         or done == most_keys
         or not has_block(small[done..], large, small_key, large_key, before) {
-      return (done, start)
+      proof if is_valid {
+        skip_right(small[done..], large, start, small_key, large_key, before)
+      }
+
+      return (made, done, start)
     }
   }
 }
@@ -92,14 +134,41 @@ fn find_run_ends<A, B, K>(
   before: fn(K, K) -> Bool,
 ) -> [Size; run_count] {
   require small.size >= block_size, start <= end <= large.size
+
+  spec is_valid = both_ascend(small, large, small_key, large_key, before)
+    and belongs_within(large, start, large.size, small_key(small[0]), large_key, before)
+    and belongs_within(large, 0, end, small_key(small[block_size - 1]), large_key, before)
+
   claim every n in 0..run_count { start <= result[n] <= end }
+  claim if is_valid {
+    every n in 0..run_count {
+      belongs_within(large, result[n], result[n], small_key(small[last_of(n)]), large_key, before)
+    }
+  }
 
   var ends = [start; run_count], span = end - start
   while span > 0 {
     invariant every n in 0..run_count { start <= ends[n] and ends[n] + span <= end }
+    invariant if is_valid {
+      every n in 0..run_count {
+        high = ends[n] + span
+        belongs_within(large, ends[n], high, small_key(small[last_of(n)]), large_key, before)
+      }
+    }
 
     half = span >> 1
     for run in 0..run_count {
+      invariant every n in 0..run_count {
+        start <= ends[n] and ends[n] + (if n < run { half } else { span }) <= end
+      }
+
+      invariant if is_valid {
+        every n in 0..run_count {
+          high = ends[n] + if n < run { half } else { span }
+          belongs_within(large, ends[n], high, small_key(small[last_of(n)]), large_key, before)
+        }
+      }
+
       at = ends[run]
       key = small_key(small[run * run_size + run_size - 1])
       ends[run] = if before(large_key(large[at + half]), key) { at + (span - half) } else { at }
@@ -126,14 +195,36 @@ fn match_runs<A, B, K>(
 ) -> Size {
   require small.size >= block_size, start + window_size <= large.size
   require every n in 0..run_count { ends[n] + window_size <= large.size }
+
+  spec is_valid = both_ascend(small, large, small_key, large_key, before)
+    and belongs_within(large, start, large.size, small_key(small[0]), large_key, before)
+    and every n in 0..run_count {
+      belongs_within(large, ends[n], ends[n], small_key(small[last_of(n)]), large_key, before)
+    }
+
   claim result <= block_size
   claim every n in 0..block_size { places[n] < large.size }
+  claim if is_valid {
+    are_placed(small, large, places, block_size, small_key, large_key, before)
+  }
+
+  claim if is_valid {
+    hits[..result] == hits_among(small, large, block_size, small_key, large_key, before)
+  }
 
   covered = max(0, ends[run_count - 1] - start)
   var count: Size = 0, low = start
   for run in 0..run_count {
     invariant count <= run * run_size and low + window_size <= large.size
     invariant every n in 0..run * run_size { places[n] < large.size }
+    invariant low == if run == 0 { start } else { ends[run - 1] }
+    invariant if is_valid {
+      are_placed(small, large, places, run * run_size, small_key, large_key, before)
+    }
+
+    invariant if is_valid {
+      hits[..count] == hits_among(small, large, run * run_size, small_key, large_key, before)
+    }
 
     // The processor can't foresee a search's probes, so each run fetches its share of the block
     // after next. It asks for every eighth item, which is every cache line of a list of Ints.
@@ -153,10 +244,25 @@ fn match_runs<A, B, K>(
         at[n] + span <= high and at[n] + window_size <= large.size
       }
 
+      invariant if is_valid {
+        every n in 0..run_size - 1 {
+          key = small_key(small[run * run_size + n])
+          belongs_within(large, at[n], at[n] + span, key, large_key, before)
+        }
+      }
+
       half = span >> 1
       for k in 0..run_size - 1 {
         invariant every n in 0..run_size - 1 {
           at[n] + (if n < k { half } else { span }) <= high
+        }
+
+        invariant if is_valid {
+          every n in 0..run_size - 1 {
+            key = small_key(small[run * run_size + n])
+            left = if n < k { half } else { span }
+            belongs_within(large, at[n], at[n] + left, key, large_key, before)
+          }
         }
 
         is_behind = before(large_key(large[at[k] + half]), small_key(small[run * run_size + k]))
@@ -169,6 +275,13 @@ fn match_runs<A, B, K>(
     for k in 0..run_size {
       invariant count <= run * run_size + k
       invariant every n in 0..run * run_size + k { places[n] < large.size }
+      invariant if is_valid {
+        are_placed(small, large, places, run * run_size + k, small_key, large_key, before)
+      }
+
+      invariant if is_valid {
+        hits[..count] == hits_among(small, large, run * run_size + k, small_key, large_key, before)
+      }
 
       i = run * run_size + k
       key = small_key(small[i])
@@ -176,6 +289,11 @@ fn match_runs<A, B, K>(
         high
       } else {
         search_window(large, at[k], item => before(large_key(item), key))
+      }
+
+      prove if is_valid { belongs_within(large, place, place, key, large_key, before) }
+      prove if is_valid {
+        has_key(large, key, large_key, before) == not before(key, large_key(large[place]))
       }
 
       places[i] = place
@@ -193,10 +311,78 @@ fn match_runs<A, B, K>(
 inline fn search_window<T>(items: [T], start: Size, is_behind: fn(T) -> Bool) -> Size {
   require start + window_size <= items.size
   claim start <= result < start + window_size
+  claim result == start or is_behind(items[result - 1])
+  claim result == start + window_size - 1 or not is_behind(items[result])
 
   var at = start
   at = if is_behind(items[at + 7]) { at + 8 } else { at }
   at = if is_behind(items[at + 3]) { at + 4 } else { at }
   at = if is_behind(items[at + 1]) { at + 2 } else { at }
   if is_behind(items[at]) { at + 1 } else { at }
+}
+
+// The position in a block of a run's last key.
+inline spec fn last_of(run: Int) -> Int { run * run_size + run_size - 1 }
+
+// Whether `places` says where each of the first `count` keys belongs in `large`.
+inline spec fn are_placed<A, B, K>(
+  small: [A],
+  large: [B],
+  places: [Size],
+  count: Int,
+  small_key: fn(A) -> read K,
+  large_key: fn(B) -> read K,
+  before: fn(K, K) -> Bool,
+) -> Bool {
+  count <= min(small.size, places.size) and every n in 0..count {
+    belongs_within(large, places[n], places[n], small_key(small[n]), large_key, before)
+  }
+}
+
+// The positions of those of the first `count` keys that `large` has too.
+spec fn hits_among<A, B, K>(
+  small: [A],
+  large: [B],
+  count: Int,
+  small_key: fn(A) -> read K,
+  large_key: fn(B) -> read K,
+  before: fn(K, K) -> Bool,
+) -> [Int] {
+  require 0 <= count <= small.size
+  claim every hit in result { 0 <= hit < count }
+
+  if count == 0 { return [] }
+  earlier = hits_among(small, large, count - 1, small_key, large_key, before)
+  if has_key(large, small_key(small[count - 1]), large_key, before) {
+    earlier + [count - 1]
+  } else {
+    earlier
+  }
+}
+
+// A scan starts with the hits, each paired with the item at its place.
+proof fn take_hits<A, B, K>(
+  small: [A],
+  large: [B],
+  places: [Size],
+  count: Int,
+  small_key: fn(A) -> read K,
+  large_key: fn(B) -> read K,
+  before: fn(K, K) -> Bool,
+) {
+  require both_ascend(small, large, small_key, large_key, before), 0 <= count
+  require are_placed(small, large, places, count, small_key, large_key, before)
+  require every n in 0..count { places[n] < large.size }
+  decreases count
+
+  spec hits = hits_among(small, large, count, small_key, large_key, before)
+  spec all = scan(small, large, small_key, large_key, before)
+  claim hits.size <= all.size
+    and identical(all[hits.size..], scan(small[count..], large, small_key, large_key, before))
+  claim every n, hit in hits { identical(all[n], (small[hit], large[places[hit]])) }
+
+  if count > 0 {
+    take_hits(small, large, places, count - 1, small_key, large_key, before)
+    take_first(small[count - 1..], large, places[count - 1], small_key, large_key, before)
+  }
 }

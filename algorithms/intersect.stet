@@ -116,14 +116,9 @@ fn leapfrog<A, B, K, R>(
 
     due = max(due, i - blocks.block_size) + gallop_cost
     if due > i and blocks.has_block(small[i..], large[j..], small_key, large_key, before) {
-      (small_used, large_used) = blocks.match_blocks(
-        small[i..],
-        large[j..],
-        small_key,
-        large_key,
-        before,
-        (x, y) => { made.push(make(small[i + x], large[j + y])) },
-      )
+      (longer, small_used, large_used) =
+        blocks.match_blocks(small[i..], large[j..], made, small_key, large_key, before, make)
+      made = longer
       i += small_used
       j += large_used
       due = i - 2 * gallop_cost
