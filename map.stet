@@ -210,7 +210,7 @@ pub fn FlatMap.intersection<K: Copy, V, W, R>(
   spec common =
     @entries.filter(mine => other.entries.any(theirs => ties(mine.key, theirs.key, before)))
 
-  tested claim if is_valid {
+  claim if is_valid {
     result.entries.size == common.size and every i, mine in common {
       identical(result.entries[i].key, mine.key) and any theirs in other.entries {
         ties(mine.key, theirs.key, before)
@@ -219,7 +219,7 @@ pub fn FlatMap.intersection<K: Copy, V, W, R>(
     }
   }
 
-  tested claim if is_valid { result.is_ascending(before) }
+  claim if is_valid { result.is_ascending(before) }
 
   entries = @map_common(other, before, (mine, theirs) => {
     Entry { key: mine.key, value: combine(mine.value, theirs.value) }
@@ -234,7 +234,7 @@ pub fn FlatMap.restricted_to<K: Copy, V: Copy>(
   set: FlatSet<K>,
   before: fn(K, K) -> Bool,
 ) -> FlatMap<K, V> {
-  tested claim if @is_ascending(before) and set.is_ascending(before) {
+  claim if @is_ascending(before) and set.is_ascending(before) {
     identical(
       result.entries,
       @entries.filter(entry => set.keys.any(key => ties(entry.key, key, before))),

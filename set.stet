@@ -151,7 +151,7 @@ pub fn FlatSet.intersection<K: Copy>(
   other: FlatSet<K>,
   before: fn(K, K) -> Bool,
 ) -> FlatSet<K> {
-  tested claim if @is_ascending(before) and other.is_ascending(before) {
+  claim if @is_ascending(before) and other.is_ascending(before) {
     identical(
       result.keys,
       @keys.filter(mine => other.keys.any(theirs => ties(mine, theirs, before))),

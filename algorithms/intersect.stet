@@ -4,8 +4,10 @@
 must not panic
 
 import ./blocks
-import ./order { ascends, belongs_within, both_ascend, is_order, ties }
-import ./scan { scan, scanned, skip_right, take_first }
+import ./order { belongs_within, both_ascend, ties }
+import ./scan {
+  finds_common_keys, scanned, skip_left, skip_right, split_at, swap_sides, take_first,
+}
 import ./search { catch_up, gallop }
 
 // At about this ratio of sizes, `search_in_groups` becomes faster than `leapfrog`.
@@ -29,15 +31,14 @@ pub fn map_common<A, B, K, R>(
   before: fn(K, K) -> Bool,
   make: fn(A, B) -> R,
 ) -> List<R> {
-  spec is_valid =
-    is_order(before) and ascends(left, left_key, before) and ascends(right, right_key, before)
+  spec is_valid = both_ascend(left, right, left_key, right_key, before)
   spec common = left.filter(a => right.any(b => ties(left_key(a), right_key(b), before)))
 
-  tested claim if is_valid {
+  claim if is_valid {
     identical(result, scanned(left, right, left_key, right_key, before, make))
   }
 
-  tested claim if is_valid {
+  claim if is_valid {
     result.size == common.size and every i, a in common {
       any b in right {
         ties(left_key(a), right_key(b), before) and identical(result[i], make(a, b))
@@ -47,9 +48,11 @@ pub fn map_common<A, B, K, R>(
 
   claim terminates
 
+  proof if is_valid { finds_common_keys(left, right, left_key, right_key, before) }
   if left.size <= right.size {
     search_for_each(left, right, left_key, right_key, before, make)
   } else {
+    proof if is_valid { swap_sides(left, right, left_key, right_key, before) }
     search_for_each(right, left, right_key, left_key, before, (b, a) => make(a, b))
   }
 }
@@ -62,6 +65,10 @@ fn search_for_each<A, B, K, R>(
   before: fn(K, K) -> Bool,
   make: fn(A, B) -> R,
 ) -> List<R> {
+  claim if both_ascend(small, large, small_key, large_key, before) {
+    identical(result, scanned(small, large, small_key, large_key, before, make))
+  }
+
   if small.size <= large.size / lopsided_ratio {
     return search_in_groups(small, large, small_key, large_key, before, make)
   }
@@ -74,6 +81,10 @@ fn search_for_each<A, B, K, R>(
   // sample, which says how much room to make.
   cut = small.size / 16
   large_cut = large.partition_point(item => before(large_key(item), small_key(small[cut])))
+  proof if both_ascend(small, large, small_key, large_key, before) {
+    split_at(small, large, cut, large_cut, small_key, large_key, before)
+  }
+
   var made = leapfrog(small[..cut], large[..large_cut], [], small_key, large_key, before, make)
   room = min(17 * made.size, small.size)
   made.reserve_exact(room - made.size)
@@ -96,17 +107,36 @@ fn leapfrog<A, B, K, R>(
   before: fn(K, K) -> Bool,
   make: fn(A, B) -> R,
 ) -> List<R> {
+  spec is_valid = both_ascend(small, large, small_key, large_key, before)
+  spec wanted = old made + scanned(small, large, small_key, large_key, before, make)
+
+  claim if is_valid { identical(result, wanted) }
+
   // The gallops so far have earned their cost once `i` reaches `due`.
   var i: Size = 0, j: Size = 0, due = -2 * gallop_cost
   while i < small.size and j < large.size {
+    invariant if is_valid {
+      identical(made + scanned(small[i..], large[j..], small_key, large_key, before, make), wanted)
+    }
+
     decreases small.size + large.size - i - j
 
     a = small_key(small[i])
     b = large_key(large[j])
     if before(a, b) {
-      i = catch_up(small, i + 1, item => before(small_key(item), b))
+      next = catch_up(small, i + 1, item => before(small_key(item), b))
+      proof if is_valid {
+        skip_left(small[i..], large[j..], next - i, small_key, large_key, before)
+      }
+
+      i = next
     } else if before(b, a) {
-      j = catch_up(large, j + 1, item => before(large_key(item), a))
+      next = catch_up(large, j + 1, item => before(large_key(item), a))
+      proof if is_valid {
+        skip_right(small[i..], large[j..], next - j, small_key, large_key, before)
+      }
+
+      j = next
     } else {
       made.push(make(small[i], large[j]))
       i += 1

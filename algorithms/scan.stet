@@ -1,6 +1,6 @@
-// The plain scan that an intersection is claimed to agree with, and lemmas for proving that. None
+// The plain scan that an intersection is proved to agree with, and lemmas for proving that. None
 // of this is compiled.
-import ./order { ascends, is_order, ties }
+import ./order { ascends, belongs_within, both_ascend, is_order, ties }
 
 // Walks both lists one item at a time, and lists the pairs whose keys tie.
 pub spec fn scan<A, B, K>(
@@ -99,6 +99,36 @@ pub proof fn take_first<A, B, K>(
     scan(left, right, left_key, right_key, before),
     if is_found { [(left[0], right[at])] + rest } else { rest },
   )
+}
+
+// Both sides can be cut just ahead of one key, and the two parts scanned separately.
+pub proof fn split_at<A, B, K>(
+  left: [A],
+  right: [B],
+  cut: Int,
+  right_cut: Int,
+  left_key: fn(A) -> read K,
+  right_key: fn(B) -> read K,
+  before: fn(K, K) -> Bool,
+) {
+  require both_ascend(left, right, left_key, right_key, before), 0 <= cut < left.size
+  require belongs_within(right, right_cut, right_cut, left_key(left[cut]), right_key, before)
+  decreases cut + right_cut
+  claim identical(
+    scan(left, right, left_key, right_key, before),
+    scan(left[..cut], right[..right_cut], left_key, right_key, before)
+      + scan(left[cut..], right[right_cut..], left_key, right_key, before),
+  )
+
+  if cut == 0 {
+    skip_right(left, right, right_cut, left_key, right_key, before)
+  } else if right_cut == 0 {
+    if right.size > 0 { skip_left(left, right, cut, left_key, right_key, before) }
+  } else {
+    split_at(left[1..], right, cut - 1, right_cut, left_key, right_key, before)
+    split_at(left, right[1..], cut, right_cut - 1, left_key, right_key, before)
+    split_at(left[1..], right[1..], cut - 1, right_cut - 1, left_key, right_key, before)
+  }
 }
 
 // It doesn't matter which side comes first.
