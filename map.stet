@@ -22,7 +22,7 @@ pub fn FlatMap.new() -> FlatMap<K, V> {
 
 // Makes a map of entries that are in any order. A repeated key gets its last value.
 pub fn FlatMap.of(take entries: List<Entry<K, V>>, before: fn(K, K) -> Bool) -> FlatMap<K, V> {
-  tested claim if is_order(before) { result.has_added(FlatMap<K, V>.new(), old entries, before) }
+  claim if is_order(before) { result.has_added(FlatMap<K, V>.new(), old entries, before) }
 
   var map = FlatMap<K, V>.new()
   map.insert_batch(entries, before)
@@ -156,7 +156,7 @@ pub fn FlatMap.insert_with(
 // Has the same result as calling `insert` on each entry in turn, for the price of sorting the batch
 // and one merge.
 pub fn FlatMap.insert_batch(edit self, take batch: List<Entry<K, V>>, before: fn(K, K) -> Bool) {
-  tested claim if (old self).is_ascending(before) { @has_added(old self, old batch, before) }
+  claim if (old self).is_ascending(before) { @has_added(old self, old batch, before) }
 
   @insert_batch_with(batch, before, (edit stored, take added) => { stored = added })
 }
@@ -169,7 +169,7 @@ pub fn FlatMap.insert_batch_with(
   before: fn(K, K) -> Bool,
   combine: fn(edit V, take V),
 ) {
-  tested claim if (old self).is_ascending(before) { @has_added(old self, old batch, before) }
+  claim if (old self).is_ascending(before) { @has_added(old self, old batch, before) }
 
   merge.insert_batch(
     edit @entries,
@@ -177,6 +177,7 @@ pub fn FlatMap.insert_batch_with(
     entry => entry.key,
     before,
     (edit stored, take added) => combine(edit stored.value, take added.value),
+    merge.outcome,
   )
 }
 

@@ -20,7 +20,7 @@ pub fn FlatSet.new() -> FlatSet<K> {
 
 // Makes a set of keys that are in any order, and may repeat.
 pub fn FlatSet.of(take keys: List<K>, before: fn(K, K) -> Bool) -> FlatSet<K> {
-  tested claim if is_order(before) {
+  claim if is_order(before) {
     result.is_ascending(before) and every probe: K {
       result.has(probe, before) == (old keys).any(key => ties(key, probe, before))
     }
@@ -116,14 +116,21 @@ pub fn FlatSet.insert(edit self, take key: K, before: fn(K, K) -> Bool) -> ignor
 // Has the same result as calling `insert` on each key in turn, for the price of sorting the batch
 // and one merge.
 pub fn FlatSet.insert_batch(edit self, take batch: List<K>, before: fn(K, K) -> Bool) {
-  tested claim if (old self).is_ascending(before) {
+  claim if (old self).is_ascending(before) {
     @is_ascending(before) and every probe: K {
       @has(probe, before)
         == ((old self).has(probe, before) or (old batch).any(key => ties(key, probe, before)))
     }
   }
 
-  merge.insert_batch(edit @keys, batch, key => key, before, (edit _stored, take _added) => {})
+  merge.insert_batch(
+    edit @keys,
+    batch,
+    key => key,
+    before,
+    (edit _stored, take _added) => {},
+    merge.outcome,
+  )
 }
 
 // Removes a key, which shifts all the later ones. Returns false if it wasn't there.

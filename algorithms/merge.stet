@@ -2,29 +2,44 @@
 
 must not panic
 
+import ./one_by_one {
+  adds_their_keys, can_insert, folded, inserts_between, keeps_ascending_batch, one_by_one,
+}
 import ./order { ascends, has_key, is_order }
-import ./shift { Arrival, admit }
+import ./shift { Arrival, admit, are_in_order, woven }
+import ./sorting { sorting_changes_nothing }
 
 // Adds a batch to `items`. An item whose key is already there, or came earlier in the batch, is
 // folded into that one by `combine`, which mustn't change the key.
+//
+// `outcome_of` is only there for the claims, which can't call a function that edits or takes its
+// arguments unless it's a parameter. The code never calls it, and it's always `outcome`.
 pub fn insert_batch<T, K>(
   edit items: List<T>,
   take batch: List<T>,
   key_of: fn(T) -> read K,
   before: fn(K, K) -> Bool,
   combine: fn(edit T, take T),
+  outcome_of: fn(take T, take T, fn(edit T, take T)) -> T?,
 ) {
-  spec is_valid = is_order(before) and ascends(old items, key_of, before)
+  spec is_valid = can_insert(old items, key_of, before, (a, b) => outcome_of(a, b, combine) else a)
 
-  tested claim if is_valid { ascends(items, key_of, before) }
-  tested claim if is_valid {
+  claim if is_valid {
+    identical(
+      items,
+      one_by_one(old items, old batch, key_of, before, (a, b) => outcome_of(a, b, combine) else a),
+    )
+  }
+
+  claim if is_valid { ascends(items, key_of, before) }
+  claim if is_valid {
     every key: K {
       has_key(items, key, key_of, before)
         == (has_key(old items, key, key_of, before) or has_key(old batch, key, key_of, before))
     }
   }
 
-  tested claim if is_valid {
+  claim if is_valid {
     every stored in old items {
       has_key(old batch, key_of(stored), key_of, before)
         or any item in items { identical(item, stored) }
@@ -36,8 +51,31 @@ pub fn insert_batch<T, K>(
   // The sort is stable, so tied items are combined in the order that they were given.
   batch.sort_with((a, b) => before(key_of(a), key_of(b)))
 
+  spec sorted = batch
+  proof if is_valid {
+    sorting_changes_nothing(
+      old items,
+      old batch,
+      sorted,
+      key_of,
+      before,
+      (a, b) => outcome_of(a, b, combine) else a,
+    )
+    adds_their_keys(
+      old items,
+      old batch,
+      key_of,
+      before,
+      (a, b) => outcome_of(a, b, combine) else a,
+    )
+  }
+
   // A first batch with nothing to combine can be the list itself.
   if items.is_empty() and not has_ties(batch, key_of, before) {
+    proof if is_valid {
+      keeps_ascending_batch(sorted, key_of, before, (a, b) => outcome_of(a, b, combine) else a)
+    }
+
     batch.shrink_to_fit()
     items = batch
     return
@@ -53,11 +91,54 @@ pub fn insert_batch<T, K>(
   stride = max(1, (stored - place) / batch.size)
   if place == stored { items.reserve(batch.size) } else { arrivals.reserve(batch.size) }
 
-  for added in take batch {
+  for done, added in take batch {
+    invariant place <= stored <= items.size and (place == stored or items.size == stored)
+    invariant are_in_order(arrivals, stored)
+      and every arrival in arrivals { arrival.place <= place }
+    invariant if is_valid {
+      identical(
+        woven(items, arrivals),
+        one_by_one(
+          old items,
+          sorted[..done],
+          key_of,
+          before,
+          (a, b) => outcome_of(a, b, combine) else a,
+        ),
+      )
+    }
+
+    invariant if is_valid and done < sorted.size {
+      next = key_of(sorted[done])
+      cut = place + items.size - stored
+      (cut == 0 or not before(next, key_of(items[cut - 1])))
+        and (arrivals.size == 0 or not before(next, key_of(arrivals[arrivals.size - 1].item)))
+    }
+
     place = skip(items[..stored], place, stride, item => not before(key_of(added), key_of(item)))
+    proof if is_valid {
+      cut = place + items.size - stored
+      adds_their_keys(
+        old items,
+        sorted[..done],
+        key_of,
+        before,
+        (a, b) => outcome_of(a, b, combine) else a,
+      )
+      prove identical(woven(items, arrivals), woven(items[..cut], arrivals) + items[cut..])
+      inserts_between(
+        woven(items[..cut], arrivals),
+        items[cut..],
+        added,
+        key_of,
+        before,
+        (a, b) => outcome_of(a, b, combine) else a,
+      )
+    }
+
     if place == stored {
       if edit items.last() is some(last) and not before(key_of(last), key_of(added)) {
-        combine(edit last, added)
+        fold(edit last, added, combine, outcome_of)
       } else {
         items.push(added)
       }
@@ -65,10 +146,10 @@ pub fn insert_batch<T, K>(
       if before(key_of(last.item), key_of(added)) {
         arrivals.push(Arrival { place, item: added })
       } else {
-        combine(edit last.item, added)
+        fold(edit last.item, added, combine, outcome_of)
       }
     } else if place > 0 and not before(key_of(items[place - 1]), key_of(added)) {
-      combine(edit items[place - 1], added)
+      fold(edit items[place - 1], added, combine, outcome_of)
     } else {
       arrivals.push(Arrival { place, item: added })
     }
@@ -77,7 +158,27 @@ pub fn insert_batch<T, K>(
   admit(edit items, arrivals)
 }
 
+// What `combine` makes of two items. To a proof, it's none if `combine` doesn't return.
+pub fn outcome<T>(take stored: T, take added: T, combine: fn(edit T, take T)) -> T? {
+  combine(edit stored, added)
+  stored
+}
+
+// Calls `combine`. Its claim spares the merge's proof from looking into a user's function.
+inline fn fold<T>(
+  edit stored: T,
+  take added: T,
+  combine: fn(edit T, take T),
+  _outcome: fn(take T, take T, fn(edit T, take T)) -> T?,
+) {
+  claim identical(stored, folded(old stored, old added, (a, b) => _outcome(a, b, combine) else a))
+
+  combine(edit stored, added)
+}
+
 fn has_ties<T, K>(sorted: [T], key_of: fn(T) -> read K, before: fn(K, K) -> Bool) -> Bool {
+  claim if is_order(before) and not result { ascends(sorted, key_of, before) }
+
   for i in 1..sorted.size {
     if not before(key_of(sorted[i - 1]), key_of(sorted[i])) { return true }
   }
@@ -90,6 +191,8 @@ fn has_ties<T, K>(sorted: [T], key_of: fn(T) -> read K, before: fn(K, K) -> Bool
 inline fn skip<T>(items: [T], start: Int, stride: Int, is_behind: fn(T) -> Bool) -> Size {
   require 0 <= start <= items.size, stride >= 1
   claim start <= result <= items.size
+  claim result == start or is_behind(items[result - 1])
+  claim result == items.size or not is_behind(items[result])
 
   var low = start
   while stride <= items.size - low and is_behind(items[low + stride - 1]) { low += stride }

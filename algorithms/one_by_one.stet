@@ -1,0 +1,146 @@
+// The plain insertions that a batch is proved to agree with, and lemmas for proving that. None of
+// this is compiled. `combined` gives what a stored item becomes when a tied one is added.
+import ./order { ascends, has_key, is_order, ties }
+
+// Walks past the smaller keys, and then either combines the item or puts it in.
+pub spec fn inserted<T, K>(
+  items: [T],
+  added: T,
+  key_of: fn(T) -> read K,
+  before: fn(K, K) -> Bool,
+  combined: fn(T, T) -> T,
+) -> [T] {
+  at = items.find_where(item => not before(key_of(item), key_of(added))) else items.size
+  if at < items.size and ties(key_of(items[at]), key_of(added), before) {
+    items.with_item_at(at, folded(items[at], added, combined))
+  } else {
+    items[..at] + [added] + items[at..]
+  }
+}
+
+// This keeps the lemmas from looking into a user's function, which may not return.
+pub spec fn folded<T>(stored: T, added: T, combined: fn(T, T) -> T) -> T {
+  opaque
+
+  combined(stored, added)
+}
+
+// Inserts each item of the batch in turn.
+pub spec fn one_by_one<T, K>(
+  items: [T],
+  batch: [T],
+  key_of: fn(T) -> read K,
+  before: fn(K, K) -> Bool,
+  combined: fn(T, T) -> T,
+) -> [T] {
+  decreases batch.size
+
+  last = batch.last() else return items
+  earlier = one_by_one(items, batch[..batch.size - 1], key_of, before, combined)
+  inserted(earlier, last, key_of, before, combined)
+}
+
+// What a batch's claims assume: `before` is a valid order, the items ascend by it, and combining
+// keeps the stored key.
+pub inline spec fn can_insert<T, K>(
+  items: [T],
+  key_of: fn(T) -> read K,
+  before: fn(K, K) -> Bool,
+  combined: fn(T, T) -> T,
+) -> Bool {
+  is_order(before) and ascends(items, key_of, before) and every stored: T {
+    every added: T {
+      identical(key_of(folded(stored, added, combined)), key_of(stored))
+    }
+  }
+}
+
+// An insertion keeps the order, adds just its key, and leaves the other items alone.
+proof fn adds_its_key<T, K>(
+  items: [T],
+  added: T,
+  key_of: fn(T) -> read K,
+  before: fn(K, K) -> Bool,
+  combined: fn(T, T) -> T,
+) {
+  require can_insert(items, key_of, before, combined)
+
+  spec after = inserted(items, added, key_of, before, combined)
+  claim ascends(after, key_of, before)
+  claim every key: K {
+    has_key(after, key, key_of, before)
+      == (has_key(items, key, key_of, before) or ties(key_of(added), key, before))
+  }
+
+  claim every stored in items {
+    ties(key_of(added), key_of(stored), before) or any item in after { identical(item, stored) }
+  }
+}
+
+// So do several.
+pub proof fn adds_their_keys<T, K>(
+  items: [T],
+  batch: [T],
+  key_of: fn(T) -> read K,
+  before: fn(K, K) -> Bool,
+  combined: fn(T, T) -> T,
+) {
+  require can_insert(items, key_of, before, combined)
+  decreases batch.size
+
+  spec after = one_by_one(items, batch, key_of, before, combined)
+  claim ascends(after, key_of, before)
+  claim every key: K {
+    has_key(after, key, key_of, before)
+      == (has_key(items, key, key_of, before) or has_key(batch, key, key_of, before))
+  }
+
+  claim every stored in items {
+    has_key(batch, key_of(stored), key_of, before) or any item in after { identical(item, stored) }
+  }
+
+  if batch.last() is some(last) {
+    rest = batch[..batch.size - 1]
+    adds_their_keys(items, rest, key_of, before, combined)
+    adds_its_key(one_by_one(items, rest, key_of, before, combined), last, key_of, before, combined)
+  }
+}
+
+// Once it's known which items come after the added one, only the last of the others can tie with
+// it.
+pub proof fn inserts_between<T, K>(
+  front: [T],
+  back: [T],
+  added: T,
+  key_of: fn(T) -> read K,
+  before: fn(K, K) -> Bool,
+  combined: fn(T, T) -> T,
+) {
+  require is_order(before), ascends(front + back, key_of, before)
+  require front.size == 0 or not before(key_of(added), key_of(front[front.size - 1]))
+  require back.size == 0 or before(key_of(added), key_of(back[0]))
+
+  spec after = inserted(front + back, added, key_of, before, combined)
+  claim if front.last() is some(last) and not before(key_of(last), key_of(added)) {
+    identical(after, front[..front.size - 1] + [folded(last, added, combined)] + back)
+  } else {
+    identical(after, front + [added] + back)
+  }
+}
+
+// Inserting an ascending batch into an empty list gives that batch.
+pub proof fn keeps_ascending_batch<T, K>(
+  batch: [T],
+  key_of: fn(T) -> read K,
+  before: fn(K, K) -> Bool,
+  combined: fn(T, T) -> T,
+) {
+  require is_order(before), ascends(batch, key_of, before)
+  decreases batch.size
+  claim identical(one_by_one([], batch, key_of, before, combined), batch)
+
+  if batch.last() is some(last) {
+    keeps_ascending_batch(batch[..batch.size - 1], key_of, before, combined)
+    inserts_between(batch[..batch.size - 1], [], last, key_of, before, combined)
+  }
+}
