@@ -10,8 +10,12 @@ pub module
 must not panic
 
 import ./algorithms/intersect
-import ./algorithms/merge
-import ./algorithms/order { is_order, ties }
+import ./algorithms/one_by_one {
+  adds_their_keys, can_insert, folded, inserts_between, keeps_ascending_batch, one_by_one,
+}
+import ./algorithms/order { ascends, has_key, is_order, ties }
 import ./algorithms/search
+import ./algorithms/shift { Arrival, admit, are_in_order, woven }
+import ./algorithms/sorting { sorting_changes_nothing }
 
-part map, set
+part map, merge, set

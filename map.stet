@@ -171,13 +171,13 @@ pub fn FlatMap.insert_batch_with(
 ) {
   claim if (old self).is_ascending(before) { @has_added(old self, old batch, before) }
 
-  merge.insert_batch(
+  merge_batch(
     edit @entries,
     batch,
     entry => entry.key,
     before,
     (edit stored, take added) => combine(edit stored.value, take added.value),
-    merge.outcome,
+    outcome,
   )
 }
 

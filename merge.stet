@@ -1,20 +1,14 @@
 // Batch insertion into a strictly ascending list. Items are only moved, and never copied.
 
-must not panic
-
-import ./one_by_one {
-  adds_their_keys, can_insert, folded, inserts_between, keeps_ascending_batch, one_by_one,
-}
-import ./order { ascends, has_key, is_order }
-import ./shift { Arrival, admit, are_in_order, woven }
-import ./sorting { sorting_changes_nothing }
+part of flatsorted
 
 // Adds a batch to `items`. An item whose key is already there, or came earlier in the batch, is
 // folded into that one by `combine`, which mustn't change the key.
 //
 // `outcome_of` is only there for the claims, which can't call a function that edits or takes its
-// arguments unless it's a parameter. The code never calls it, and it's always `outcome`.
-pub fn insert_batch<T, K>(
+// arguments unless it's a parameter. The code never calls it, and it's always `outcome`. The
+// claims wouldn't hold for any other, so this has to stay private.
+fn merge_batch<T, K>(
   edit items: List<T>,
   take batch: List<T>,
   key_of: fn(T) -> read K,
@@ -159,7 +153,7 @@ pub fn insert_batch<T, K>(
 }
 
 // What `combine` makes of two items. To a proof, it's none if `combine` doesn't return.
-pub fn outcome<T>(take stored: T, take added: T, combine: fn(edit T, take T)) -> T? {
+fn outcome<T>(take stored: T, take added: T, combine: fn(edit T, take T)) -> T? {
   combine(edit stored, added)
   stored
 }

@@ -1,0 +1,34 @@
+#!/bin/sh
+# Adds the package to a new project. `stet add` proves what `must not panic` relies on for any
+# closure that a user could pass, which `stet prove` doesn't try here.
+set -e
+package=$PWD
+work=$(mktemp -d)
+trap 'rm -rf "$work"' EXIT
+
+cp package.stet "$work"
+cd "$work"
+stet add "$package" local/flatsorted
+
+# The claims leave out a `combine` that has side effects, but it still has to build.
+cat > main.stet <<'END'
+must not panic
+
+import local/flatsorted { Entry, FlatMap }
+
+fn main() {
+  var map = FlatMap<Int, Int>.new(), calls = 0
+  batch = [2, 1, 2, 1].map(key => Entry { key, value: key })
+  map.insert_batch_with(batch, (a, b) => a < b, (edit _stored, take added) => {
+    calls = calls +% 1
+    Console.print("call {calls} adds {added}")
+  })
+}
+END
+
+stet build main.stet -o main
+./main > answers
+diff - answers <<'END'
+call 1 adds 1
+call 2 adds 2
+END
