@@ -274,7 +274,7 @@ pub fn FlatMap.map_common_with_set<K, V, R>(
 }
 
 // What's claimed of a batch: the map is still ascending, the batch's keys are in it, and every
-// other key is as it was. This says nothing about the values under the batch's keys.
+// other key is as it was. proved.stet has the laws about the values under the batch's keys.
 pub spec fn FlatMap.has_added(
   self,
   earlier: FlatMap<K, V>,

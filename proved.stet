@@ -3,6 +3,8 @@
 // Generic code is proved for the types and comparisons that it's given. These keys stand for any
 // others: whatever the order, its keys can be numbered by rank, and told apart by a label if they
 // tie.
+import ./algorithms/one_by_one { folded, one_by_one }
+import ./algorithms/order { ascends }
 import ./flatsorted { Entry, FlatMap, FlatSet }
 
 pub data Key { rank: Int, label: Int }
@@ -40,7 +42,7 @@ pub fn look_up(map: FlatMap<Key, Int>, key: Key) -> Int? {
 // A claim can't call a function that edits its argument, so this has one for a particular
 // `combine`.
 pub fn insert_difference(edit map: FlatMap<Key, Int>, key: Key, value: Int) {
-  spec updated = if (old map).get(key, by_rank) is some(stored) { stored -% value } else { value }
+  spec updated = if (old map).get(key, by_rank) is some(stored) { value -% stored } else { value }
 
   claim if (old map).is_ascending(by_rank) {
     every probe: Key {
@@ -49,7 +51,7 @@ pub fn insert_difference(edit map: FlatMap<Key, Int>, key: Key, value: Int) {
     }
   }
 
-  map.insert_with(key, value, by_rank, (edit stored, take added) => { stored = stored -% added })
+  map.insert_with(key, value, by_rank, subtract)
 }
 
 pub fn use_intersections(
@@ -63,14 +65,176 @@ pub fn use_intersections(
   _ = map.restricted_to(set, by_rank)
 }
 
-pub fn use_batches(
-  edit map: FlatMap<Key, Int>,
-  edit set: FlatSet<Key>,
-  entries: List<Entry<Key, Int>>,
-  keys: List<Key>,
+// A batch gives the same result as inserting its entries one by one, down to which of two tied keys
+// stays. Each side is proved to give what the plain `one_by_one` does.
+pub proof fn map_batch_is_one_by_one(map: FlatMap<Key, Int>, batch: List<Entry<Key, Int>>) {
+  require map.is_ascending(by_rank)
+  claim identical(map_at_once(map, batch), map_in_turn(map, batch))
+}
+
+pub proof fn combining_batch_is_one_by_one(map: FlatMap<Key, Int>, batch: List<Entry<Key, Int>>) {
+  require map.is_ascending(by_rank)
+  claim identical(subtract_at_once(map, batch), subtract_in_turn(map, batch))
+}
+
+pub proof fn set_batch_is_one_by_one(set: FlatSet<Key>, batch: List<Key>) {
+  require set.is_ascending(by_rank)
+  claim identical(set_at_once(set, batch), set_in_turn(set, batch))
+}
+
+// No write is lost, and nothing else turns up: each key is as it was first given, and has the last
+// value that it was given.
+pub proof fn first_key_and_last_value_stay(
+  map: FlatMap<Key, Int>,
+  batch: List<Entry<Key, Int>>,
+  rank: Int,
 ) {
-  _ = FlatMap.of(entries, by_rank)
-  _ = FlatSet.of(keys, by_rank)
-  map.insert_batch(entries, by_rank)
-  set.insert_batch(keys, by_rank)
+  require map.is_ascending(by_rank)
+
+  spec given = map.entries + batch
+  spec kept = map_at_once(map, batch).entries.first_where(entry => entry.key.rank == rank)
+  claim kept?.key == given.first_where(entry => entry.key.rank == rank)?.key
+  claim kept?.value == given.last_where(entry => entry.key.rank == rank)?.value
+
+  replacing_keeps(map.entries, batch, rank)
+}
+
+pub proof fn first_key_stays(set: FlatSet<Key>, batch: List<Key>, rank: Int) {
+  require set.is_ascending(by_rank)
+  claim set_at_once(set, batch).keys.first_where(key => key.rank == rank)
+    == (set.keys + batch).first_where(key => key.rank == rank)
+
+  uniting_keeps(set.keys, batch, rank)
+}
+
+// `of` is a batch into an empty map or set.
+pub proof fn of_is_a_batch(entries: List<Entry<Key, Int>>, keys: List<Key>) {
+  claim identical(FlatMap.of(entries, by_rank), map_at_once(FlatMap.new(), entries))
+  claim identical(FlatSet.of(keys, by_rank), set_at_once(FlatSet.new(), keys))
+}
+
+fn map_at_once(map: FlatMap<Key, Int>, batch: List<Entry<Key, Int>>) -> FlatMap<Key, Int> {
+  claim if map.is_ascending(by_rank) { identical(result.entries, replaced(map.entries, batch)) }
+
+  var grown = copy map
+  grown.insert_batch(batch, by_rank)
+  proof unfold folded
+  grown
+}
+
+fn map_in_turn(map: FlatMap<Key, Int>, batch: [Entry<Key, Int>]) -> FlatMap<Key, Int> {
+  claim if map.is_ascending(by_rank) { identical(result.entries, replaced(map.entries, batch)) }
+
+  var grown = copy map
+  for done, entry in batch {
+    invariant if map.is_ascending(by_rank) {
+      grown.is_ascending(by_rank) and identical(grown.entries, replaced(map.entries, batch[..done]))
+    }
+
+    grown.insert(entry.key, entry.value, by_rank)
+  }
+
+  grown
+}
+
+fn subtract_at_once(map: FlatMap<Key, Int>, batch: List<Entry<Key, Int>>) -> FlatMap<Key, Int> {
+  claim if map.is_ascending(by_rank) { identical(result.entries, subtracted(map.entries, batch)) }
+
+  var grown = copy map
+  grown.insert_batch_with(batch, by_rank, subtract)
+  proof unfold folded
+  grown
+}
+
+fn subtract_in_turn(map: FlatMap<Key, Int>, batch: [Entry<Key, Int>]) -> FlatMap<Key, Int> {
+  claim if map.is_ascending(by_rank) { identical(result.entries, subtracted(map.entries, batch)) }
+
+  var grown = copy map
+  for done, entry in batch {
+    invariant if map.is_ascending(by_rank) {
+      grown.is_ascending(by_rank)
+        and identical(grown.entries, subtracted(map.entries, batch[..done]))
+    }
+
+    grown.insert_with(entry.key, entry.value, by_rank, subtract)
+  }
+
+  grown
+}
+
+fn set_at_once(set: FlatSet<Key>, batch: List<Key>) -> FlatSet<Key> {
+  claim if set.is_ascending(by_rank) { identical(result.keys, united(set.keys, batch)) }
+
+  var grown = copy set
+  grown.insert_batch(batch, by_rank)
+  proof unfold folded
+  grown
+}
+
+fn set_in_turn(set: FlatSet<Key>, batch: [Key]) -> FlatSet<Key> {
+  claim if set.is_ascending(by_rank) { identical(result.keys, united(set.keys, batch)) }
+
+  var grown = copy set
+  for done, key in batch {
+    invariant if set.is_ascending(by_rank) {
+      grown.is_ascending(by_rank) and identical(grown.keys, united(set.keys, batch[..done]))
+    }
+
+    grown.insert(key, by_rank)
+  }
+
+  grown
+}
+
+// A sample `combine`. Its result shows the order of the values, and which one was stored.
+fn subtract(edit stored: Int, take added: Int) { stored = added -% stored }
+
+fn difference(stored: Int, added: Int) -> Int {
+  var value = stored
+  subtract(edit value, added)
+  value
+}
+
+inline spec fn replaced(entries: [Entry<Key, Int>], batch: [Entry<Key, Int>]) -> [Entry<Key, Int>] {
+  one_by_one(entries, batch, entry => entry.key, by_rank, (a, b) => Entry {
+    key: a.key,
+    value: b.value,
+  })
+}
+
+inline spec fn subtracted(
+  entries: [Entry<Key, Int>],
+  batch: [Entry<Key, Int>],
+) -> [Entry<Key, Int>] {
+  one_by_one(entries, batch, entry => entry.key, by_rank, (a, b) => Entry {
+    key: a.key,
+    value: difference(a.value, b.value),
+  })
+}
+
+inline spec fn united(keys: [Key], batch: [Key]) -> [Key] {
+  one_by_one(keys, batch, key => key, by_rank, (a, _) => a)
+}
+
+proof fn replacing_keeps(entries: [Entry<Key, Int>], batch: [Entry<Key, Int>], rank: Int) {
+  require ascends(entries, entry => entry.key, by_rank)
+  decreases batch.size
+
+  spec given = entries + batch
+  spec kept = replaced(entries, batch).first_where(entry => entry.key.rank == rank)
+  claim ascends(replaced(entries, batch), entry => entry.key, by_rank)
+  claim kept?.key == given.first_where(entry => entry.key.rank == rank)?.key
+  claim kept?.value == given.last_where(entry => entry.key.rank == rank)?.value
+
+  if batch.size > 0 { replacing_keeps(entries, batch[..batch.size - 1], rank) }
+}
+
+proof fn uniting_keeps(keys: [Key], batch: [Key], rank: Int) {
+  require ascends(keys, key => key, by_rank)
+  decreases batch.size
+  claim ascends(united(keys, batch), key => key, by_rank)
+  claim united(keys, batch).first_where(key => key.rank == rank)
+    == (keys + batch).first_where(key => key.rank == rank)
+
+  if batch.size > 0 { uniting_keeps(keys, batch[..batch.size - 1], rank) }
 }
