@@ -1,16 +1,22 @@
 // Plain versions of the tuned algorithms. They're quick enough for long lists, as the model isn't.
 import flatsorted { Entry }
-import ./model { join }
 
-// Sorts the stored entries and the batch together, and then joins the values of each key.
+// Like the model's Key, but of any rank. Only that is compared.
+pub data Labeled { rank: Int, label: (Int, Int) }
+
+pub fn by_rank(a: Labeled, b: Labeled) -> Bool { a.rank < b.rank }
+
+// Sorts the stored entries and the batch together, and then combines the values of each rank under
+// its first key.
 pub fn merged(
-  stored: List<Entry<Int, Text>>,
-  batch: List<Entry<Int, Text>>,
-) -> List<Entry<Int, Text>> {
-  var entries = List<Entry<Int, Text>>()
-  for entry in (stored + batch).sorted_by(entry => entry.key) {
-    if edit entries.last() is some(last) and last.key == entry.key {
-      join(edit last.value, entry.value)
+  stored: List<Entry<Labeled, Text>>,
+  batch: List<Entry<Labeled, Text>>,
+  combine: fn(edit Text, take Text),
+) -> List<Entry<Labeled, Text>> {
+  var entries = List<Entry<Labeled, Text>>()
+  for entry in (stored + batch).sorted_by(entry => entry.key.rank) {
+    if edit entries.last() is some(last) and last.key.rank == entry.key.rank {
+      combine(edit last.value, entry.value)
     } else {
       entries.push(entry)
     }
