@@ -70,17 +70,27 @@ fn cost_in_order(first: FlatSet<Int>, second: FlatSet<Int>) -> Int {
   max(sets.calls, max(maps.calls, mixed.calls))
 }
 
-type Layout = all_hits | all_misses | scattered | at_the_start | at_the_end | beyond_the_end
+type Layout =
+  | all_hits
+  | all_misses
+  | scattered
+  | bunched
+  | at_the_start
+  | at_the_end
+  | beyond_the_end
 
-test "an intersection is linear in the smaller side and logarithmic in the larger" {
-  large_size = each(1024, 16_384)
-  small_size = each(1, 16, 256, 1024)
-  gap = large_size / small_size
+// The large side has the even numbers, and is `gap` times the size of the small one.
+fn expect_cheap_intersection(small_size: Int, gap: Int, layout: Layout) {
+  large_size = small_size * gap
   var rng = random.new(1)
-  small = match each(Layout.all) {
+  small = match layout {
     :all_hits => multiples(small_size, 2 * gap, start: 2 * gap - 2)
     :all_misses => multiples(small_size, 2 * gap, start: 2 * gap - 3)
     :scattered => FlatSet.of(List.filled_by(small_size, _ => rng.below(2 * large_size)), ascending)
+    :bunched => {
+      keys = List.filled_by(small_size, i => (i / 300) * 600 * gap + i % 300)
+      FlatSet.of(keys, ascending)
+    }
     :at_the_start => multiples(small_size, 1)
     :at_the_end => multiples(small_size, 1, start: 2 * large_size - small_size)
     :beyond_the_end => multiples(small_size, 1, start: 2 * large_size)
@@ -89,7 +99,36 @@ test "an intersection is linear in the smaller side and logarithmic in the large
   expect intersection_cost(small, multiples(large_size, 2)) <= small_size * (2 * halvings(gap) + 5)
 }
 
+test "an intersection is linear in the smaller side and logarithmic in the larger" {
+  large_size = each(1024, 16_384)
+  small_size = each(1, 16, 256, 1024)
+  expect_cheap_intersection(small_size, large_size / small_size, each(Layout.all))
+}
+
+// Blocks give way to gallops after 8,192 keys, and from 65,536 keys on the first part is a sample.
+// From a gap of 32 on, the keys are searched for in groups.
+test "an intersection keeps to that cost when its smaller side is long" {
+  expect_cheap_intersection(each(20_000, 70_000), each(1, 4, 31, 64), each(Layout.all))
+}
+
 test "two large sets that hardly overlap are cheap to intersect" {
   expect intersection_cost(multiples(10_000, 1), multiples(10_000, 1, start: 9999))
     <= 2 * halvings(10_000) + 5
+}
+
+test "taking a sample of such sets adds one binary search" {
+  expect intersection_cost(multiples(70_000, 1), multiples(70_000, 1, start: 69_999))
+    <= 3 * halvings(70_000) + 5
+}
+
+// The sides take turns, and then each has a long run to itself. The last block may take in the
+// start of a run, but the rest has to be galloped over.
+test "long runs are still skipped after a long mixed stretch" {
+  mixed = each(1000, 8192, 20_000)
+  run = each(20_000, 70_000)
+  (small_start, large_start) = each((1_000_000, 2_000_000), (2_000_000, 1_000_000))
+  var small = multiples(mixed, 2), large = multiples(mixed, 2, start: 1)
+  small.insert_batch(multiples(run, 1, start: small_start).keys + [3_000_000], ascending)
+  large.insert_batch(multiples(8 * run, 1, start: large_start).keys + [3_000_000], ascending)
+  expect intersection_cost(small, large) <= 7 * (mixed + 512)
 }
