@@ -82,8 +82,9 @@ fn merge_batch<T, K>(
   stored = items.size
   var place = items.partition_point(item => not before(key_of(first), key_of(item)))
   var arrivals = List<Arrival<T>>()
-  stride = max(1, (stored - place) / batch.size)
-  if place == stored { items.reserve(batch.size) } else { arrivals.reserve(batch.size) }
+  batch_size = batch.size
+  stride = max(1, (stored - place) / batch_size)
+  if place < stored { arrivals.reserve(batch_size) }
 
   for done, added in take batch {
     invariant place <= stored <= items.size and (place == stored or items.size == stored)
@@ -134,7 +135,11 @@ fn merge_batch<T, K>(
       if edit items.last() is some(last) and not before(key_of(last), key_of(added)) {
         fold(edit last, added, combine, outcome_of)
       } else {
+        // Making room may move every item, so it waits until there's a new key.
+        spec earlier = items
+        if items.size == stored { items.reserve(batch_size - done) }
         items.push(added)
+        prove identical(woven(items, arrivals), woven(earlier, arrivals) + [sorted[done]])
       }
     } else if edit arrivals.last() is some(last) and last.place == place {
       if before(key_of(last.item), key_of(added)) {

@@ -1,6 +1,7 @@
-// Counts the comparisons that each call makes.
+// Counts the comparisons that each call makes, and the memory that a batch asks for.
 import flatsorted { Entry, FlatMap, FlatSet }
 import random
+import sim
 import ./model { ascending }
 
 type Counter { calls: Int = 0 }
@@ -53,6 +54,13 @@ test "a batch costs its sort and one merge" {
 
 test "a batch of later keys doesn't visit the earlier ones" {
   expect merge_cost(multiples(20_000, 1), [20_002, 20_000, 20_001]) <= halvings(20_000) + 1 + 3
+}
+
+// `of` leaves no spare room, so making any would move every entry to a new array.
+test "a correction doesn't move the entries to a new array" {
+  var map = FlatMap.of(entries_of(multiples(20_000, 2).keys), ascending)
+  batch = entries_of(each([0], [20_000], [39_998], [39_998, 39_998], [39_998, 0]))
+  expect sim.bytes_allocated(() => map.insert_batch(batch, ascending)) <= 256
 }
 
 // Returns the most that any kind of intersection takes, with the operands in either order.
