@@ -68,7 +68,6 @@ pub inline fn match_blocks<A, B, K, R>(
   share = large.size / (small.size / block_size)
   stride = share + share / 4 + 1
   loop {
-    invariant done + block_size <= small.size and start + window_size <= large.size
     invariant if is_valid {
       identical(made + scanned(small[done..], large, small_key, large_key, before, make), wanted)
     }

@@ -55,29 +55,7 @@ pub inline spec fn can_insert<T, K>(
   }
 }
 
-// An insertion keeps the order, adds just its key, and leaves the other items alone.
-proof fn adds_its_key<T, K>(
-  items: [T],
-  added: T,
-  key_of: fn(T) -> read K,
-  before: fn(K, K) -> Bool,
-  combined: fn(T, T) -> T,
-) {
-  require can_insert(items, key_of, before, combined)
-
-  spec after = inserted(items, added, key_of, before, combined)
-  claim ascends(after, key_of, before)
-  claim every key: K {
-    has_key(after, key, key_of, before)
-      == (has_key(items, key, key_of, before) or ties(key_of(added), key, before))
-  }
-
-  claim every stored in items {
-    ties(key_of(added), key_of(stored), before) or any item in after { identical(item, stored) }
-  }
-}
-
-// So do several.
+// The insertions keep the order, add just their keys, and leave the other items alone.
 pub proof fn adds_their_keys<T, K>(
   items: [T],
   batch: [T],
@@ -99,10 +77,8 @@ pub proof fn adds_their_keys<T, K>(
     has_key(batch, key_of(stored), key_of, before) or any item in after { identical(item, stored) }
   }
 
-  if batch.last() is some(last) {
-    rest = batch[..batch.size - 1]
-    adds_their_keys(items, rest, key_of, before, combined)
-    adds_its_key(one_by_one(items, rest, key_of, before, combined), last, key_of, before, combined)
+  if batch.size > 0 {
+    adds_their_keys(items, batch[..batch.size - 1], key_of, before, combined)
   }
 }
 
@@ -139,8 +115,7 @@ pub proof fn keeps_ascending_batch<T, K>(
   decreases batch.size
   claim identical(one_by_one([], batch, key_of, before, combined), batch)
 
-  if batch.last() is some(last) {
+  if batch.size > 0 {
     keeps_ascending_batch(batch[..batch.size - 1], key_of, before, combined)
-    inserts_between(batch[..batch.size - 1], [], last, key_of, before, combined)
   }
 }

@@ -120,11 +120,7 @@ pub proof fn split_at<A, B, K>(
       + scan(left[cut..], right[right_cut..], left_key, right_key, before),
   )
 
-  if cut == 0 {
-    skip_right(left, right, right_cut, left_key, right_key, before)
-  } else if right_cut == 0 {
-    if right.size > 0 { skip_left(left, right, cut, left_key, right_key, before) }
-  } else {
+  if cut > 0 and right_cut > 0 {
     split_at(left[1..], right, cut - 1, right_cut, left_key, right_key, before)
     split_at(left, right[1..], cut, right_cut - 1, left_key, right_key, before)
     split_at(left[1..], right[1..], cut - 1, right_cut - 1, left_key, right_key, before)

@@ -100,7 +100,6 @@ fn admit_in_rounds<T>(edit items: List<T>, take arrivals: List<Arrival<T>>) {
     while at < stored {
       invariant next_place <= stored <= items.size and round_start <= at
       invariant if at == round_start { carried.size > 0 } else { lifted.size > 0 }
-      invariant every arrival in arrivals { arrival.place <= stored }
       invariant items.size == stored
       invariant if is_valid { are_waiting(arrivals, old arrivals, at, next_place, stored) }
       invariant if is_valid {
@@ -111,7 +110,6 @@ fn admit_in_rounds<T>(edit items: List<T>, take arrivals: List<Arrival<T>>) {
 
       while next_place == at and arrivals.pop() is some(next) {
         invariant next_place <= stored and (at == round_start or lifted.size > 0)
-        invariant every arrival in arrivals { arrival.place <= stored }
         invariant if is_valid { are_waiting(arrivals, old arrivals, at, next_place, stored) }
         invariant if is_valid {
           stored + carried.size + lifted.size + arrivals.size == wanted.size
@@ -181,6 +179,8 @@ inline fn shift_block<T>(edit items: [T], size: Size, edit carried: List<T>, edi
   for column in 0..distance {
     invariant identical(carried, (old carried)[..distance - column])
     invariant identical(lifted, queue[size..size + column])
+
+    // The columns so far have been shifted, and the others are untouched.
     invariant every i in 0..items.size {
       identical(
         items[i],
