@@ -54,7 +54,7 @@ Here n is the size of the map or set, or of the larger side, and m is that of th
 - **A repeated key** keeps the key that was stored first, and gets the last value. To add values up instead, pass a `combine` such as `(edit total, take more) => { total += more }`. It starts from the stored value, and takes a batch's values in their order.
 - **A slice** is a plain `[Entry<K, V>]` or `[K]` that borrows the array, so nothing is copied. It's empty if the ends are the wrong way round.
 - **An intersection** costs the same whichever side comes first, and its keys are copied from the first.
-- **A batch** only moves the entries from its lowest new key on, so it's cheap to append later keys or to change the values of keys that are there. It works in place, with temporary memory in proportion to the batch.
+- **A batch** only moves the entries from its lowest new key on, so it's cheap to append later keys or to change the values of keys that are there. It works in place, with temporary memory in proportion to the batch. As with any list, new keys now and then make the array outgrow its room and move as a whole.
 
 ## Speed
 Build a benchmark with `stet build bench/load.stet -o tmp/load`. On one machine, whose times vary by a fifth from run to run:
@@ -79,16 +79,20 @@ With Text keys, most of the time goes to the comparisons. bench/odd.stet times t
 | 8.8 million | 35 ms | 110 ms |
 
 ## What's proved
-The package's own code never panics, and a batch's merge and an intersection always end. The rest is for a valid comparison that's the same in every call and has no side effects. It's proved for keys that are compared by a rank and may tie (proved.stet), and not for every type at once.
-- An empty map or set is in order. If the keys are strictly ascending, they still are after a single insertion or removal.
-- If the keys are strictly ascending, a lookup finds what a search from the start would, and a range has exactly the entries between its ends.
-- If they are, `insert` and `remove` do what they say to their key, and leave every other key as it was. So does `insert_with`, for one sample `combine`.
+The package's own code never panics, and a batch's merge and an intersection always end. The rest is for calls that return, with a valid comparison that's the same in every call, and closures that have no side effects. It's proved for lists of any length, whose keys are compared by a rank and may tie (proved.stet), and not for every type at once.
+- The keys are strictly ascending in a map or a set that's new or comes from `of`. If they are, they still are after an insertion, a removal or a batch, and so are an intersection's.
+- A lookup finds what a search from the start would, and a range has exactly the entries between its ends.
+- `insert` and `remove` do what they say to their key, and leave every other key as it was.
+- `insert_batch` and `of` give exactly the map or set that calling `insert` on each entry would. Of keys that tie, the first that was given stays, and it has the last value.
+- For one sample `combine`, `insert_with` changes only its key's value, to what `combine` makes of it, and `insert_batch_with` gives exactly what calling `insert_with` on each entry would.
+- `intersection` and `restricted_to` have exactly the keys that are on both sides, as the first side has them, with the right values. For two maps, that's with one sample function for making the values.
+
+`stet add` proves again that the package never panics, which takes about a minute the first time.
 
 ## What's only tested
-- What a batch does, including `of`: that it leaves the keys strictly ascending, adds just its own keys with the right values, and leaves the others alone. That's compared with inserting one by one into a plain model, and for long lists with sorting everything together.
-- What an intersection gives: exactly the keys that are on both sides, in order and with the right values. That's compared with a plain scan.
-- Which of two tied keys a batch or a map's insertion keeps.
-- The costs. Tests count the comparisons of lookups, ranges, batches and intersections.
-- Edits made through `get`, and closures that have side effects.
+- The costs. Tests count the comparisons of lookups, ranges, batches and intersections, and those of intersections go up to 70,000 keys on the smaller side. test/moves.sh limits the work of a batch, so that it can't shift the array once for each new key, or move entries ahead of its lowest new key.
+- Other functions for `combine` and `make`, and so `map_common` and `map_common_with_set` when you call them yourself. They run the code that's proved above.
+- Edits made through `get`, closures that have side effects, and keys and values that are borrowed or can't be copied.
+- That a batch loses no values even if the comparison isn't valid.
 
-test/answers.sh also checks the answers of bench/load.stet and bench/odd.stet at full size.
+test/answers.sh also checks the answers of bench/load.stet and bench/odd.stet at full size. slow/install.sh adds the package to a new project and builds with it. `stet test` doesn't run that one, so run it from this folder after changing a claim.
