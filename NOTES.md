@@ -12,6 +12,8 @@ These are for a valid comparison that's the same in every call.
 4. A range has every entry between its ends, and no other.
 5. An intersection has exactly the keys that a plain scan would find.
 6. Big data stays cheap. Lookups and a range's ends take logarithmic time, a batch costs its sort and one merge, and an intersection is at most linear in the smaller side and logarithmic in the larger, in either order.
+7. A batch or an intersection leaves memory in proportion to the keys in its result, and not to its input.
 
 ## Other rules
 - `insert_batch_with` calls `combine` in order of key, and for each key in the batch's order. Only a `combine` with side effects can tell that from one-by-one insertion.
+- `remove` doesn't give memory back, so a map or a set keeps the room that it needed at its largest.

@@ -54,7 +54,7 @@ Here n is the size of the map or set, or of the larger side, and m is that of th
 - **A repeated key** keeps the key that was stored first, and gets the last value. To add values up instead, pass a `combine` such as `(edit total, take more) => { total += more }`. It starts from the stored value, and takes a batch's values in their order.
 - **A slice** is a plain `[Entry<K, V>]` or `[K]` that borrows the array, so nothing is copied. It's empty if the ends are the wrong way round.
 - **An intersection** costs the same whichever side comes first, and its keys are copied from the first.
-- **A batch** only moves the entries from its lowest new key on, so it's cheap to append later keys or to change the values of keys that are there. It works in place, with temporary memory in proportion to the batch. As with any list, new keys now and then make the array outgrow its room and move as a whole.
+- **A batch** only moves the entries from its lowest new key on, so it's cheap to append later keys or to change the values of keys that are there. It works in place, with temporary memory in proportion to the batch. As with any list, new keys now and then make the array outgrow its room and move as a whole. The room that it keeps goes by the number of keys, however often the batch repeats them.
 
 ## Speed
 Build a benchmark with `stet build bench/load.stet -o tmp/load`. On one machine, whose times vary by a fifth from run to run:

@@ -86,6 +86,10 @@ fn merge_batch<T, K>(
   stride = max(1, (stored - place) / batch_size)
   if place < stored { arrivals.reserve(batch_size) }
 
+  // A first batch is often the only one, so it gets room for just itself. If it turns out to be
+  // mostly repeats, it gives the spare room back.
+  if stored == 0 { items.reserve_exact(batch_size) }
+
   for done, added in take batch {
     invariant place <= stored <= items.size and (place == stored or items.size == stored)
     invariant are_in_order(arrivals, stored)
@@ -135,9 +139,7 @@ fn merge_batch<T, K>(
       if edit items.last() is some(last) and not before(key_of(last), key_of(added)) {
         fold(edit last, added, combine, outcome_of)
       } else {
-        // Making room may move every item, so it waits until there's a new key.
         spec earlier = items
-        if items.size == stored { items.reserve(batch_size - done) }
         items.push(added)
         prove identical(woven(items, arrivals), woven(earlier, arrivals) + [sorted[done]])
       }
@@ -155,6 +157,7 @@ fn merge_batch<T, K>(
   }
 
   admit(edit items, arrivals)
+  if stored == 0 and items.size < batch_size / 2 { items.shrink_to_fit() }
 }
 
 // What `combine` makes of two items. To a proof, it's none if `combine` doesn't return.
