@@ -91,7 +91,7 @@ The package's own code never panics, and a batch's merge and an intersection alw
 `stet add` proves again that the package never panics, which takes about a minute the first time.
 
 ## What's only tested
-- The costs of batches and intersections, and that a lookup takes fewer steps among fewer keys. Tests count the comparisons of lookups, ranges, batches and intersections, and those of intersections go up to 70,000 keys on the smaller side. test/moves.sh limits the work of a batch, so that it can't shift the array once for each new key, or move entries ahead of its lowest new key.
+- The costs of batches and intersections, and that a lookup takes fewer steps among fewer keys. Tests count the comparisons of lookups, ranges, batches and intersections, and those of intersections go up to 70,000 keys on the smaller side. test/moves.sh limits the work of a batch, so that it can't shift the array once for each new key, or move entries ahead of its lowest new key. test/intersection_work.sh limits that of an intersection, so that it can't copy or walk its larger side.
 - Other functions for `combine` and `make`, and so `map_common` and `map_common_with_set` when you call them yourself. They run the code that's proved above.
 - Edits made through `get`, closures that have side effects, and keys and values that are borrowed or can't be copied.
 - That a batch loses no values even if the comparison isn't valid.
