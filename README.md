@@ -83,17 +83,18 @@ The package's own code never panics, and a batch's merge and an intersection alw
 - The keys are strictly ascending in a map or a set that's new or comes from `of`. If they are, they still are after an insertion, a removal or a batch, and so are an intersection's.
 - A lookup finds what a search from the start would, and a range has exactly the entries between its ends.
 - However many keys there are, a lookup or a bound takes at most 64 steps, and a range 128. A step is about one pass of a loop. That's with a comparison of two numbers, and a slower one adds its own time.
-- `insert` and `remove` do what they say to their key, and leave every other key as it was.
+- `insert`, `remove` and assigning through `get` do what they say to their key, and leave every other key as it was.
 - `insert_batch` and `of` give exactly the map or set that calling `insert` on each entry would. Of keys that tie, the first that was given stays, and it has the last value.
 - For one sample `combine`, `insert_with` changes only its key's value, to what `combine` makes of it, and `insert_batch_with` gives exactly what calling `insert_with` on each entry would.
 - `intersection` and `restricted_to` have exactly the keys that are on both sides, as the first side has them, with the right values. For two maps, that's with one sample function for making the values.
+- With a `make` that returns both of its arguments, `map_common` and `map_common_with_set` give exactly the pairs that match, in order.
 
 `stet add` proves again that the package never panics, which takes about a minute the first time.
 
 ## What's only tested
 - The costs of batches and intersections, and that a lookup takes fewer steps among fewer keys. Tests count the comparisons of lookups, ranges, batches and intersections, and those of intersections go up to 70,000 keys on the smaller side. test/moves.sh limits the work of a batch, so that it can't shift the array once for each new key, or move entries ahead of its lowest new key. test/intersection_work.sh limits that of an intersection, so that it can't copy or walk its larger side.
-- Other functions for `combine` and `make`, and so `map_common` and `map_common_with_set` when you call them yourself. They run the code that's proved above.
-- Edits made through `get`, closures that have side effects, and keys and values that are borrowed or can't be copied.
+- Other functions for `combine` and `make`. They run the code that's proved above.
+- Closures that have side effects, and keys and values that are borrowed or can't be copied.
 - That a batch loses no values even if the comparison isn't valid.
 
 test/answers.sh also checks the answers of bench/load.stet and bench/odd.stet at full size. slow/install.sh adds the package to a new project and builds with it. `stet test` doesn't run that one, so run it from this folder after changing a claim.

@@ -42,6 +42,17 @@ pub fn look_up(map: FlatMap<Key, Int>, key: Key) -> Int? {
   map.get(key, by_rank)
 }
 
+// An edit through `get` changes that key's value, and nothing else.
+pub fn overwrite(edit map: FlatMap<Key, Int>, key: Key, value: Int) {
+  claim if (old map).is_ascending(by_rank) {
+    map.entries == (old map).entries.map(entry => {
+      Entry { key: entry.key, value: if entry.key.rank == key.rank { value } else { entry.value } }
+    })
+  }
+
+  if edit map.get(key, by_rank) is some(stored) { stored = value }
+}
+
 pub type Search = has | find | lower_bound | upper_bound | range(Key) | range_inclusive(Key)
 
 // However many keys there are, a search takes no more steps than a size has bits, and a range makes
@@ -100,6 +111,50 @@ pub fn use_intersections(
   _ = set.intersection(keys, by_rank)
   _ = map.intersection(other, by_rank, (mine, theirs) => (mine, theirs))
   _ = map.restricted_to(set, by_rank)
+}
+
+// The intersections above each drop part of what they're given. These keep all of it, to show that
+// a user's own `make` gets each pair that matches, in order.
+pub fn pair_sets(set: FlatSet<Key>, other: FlatSet<Key>) -> List<(Key, Key)> {
+  claim if set.is_ascending(by_rank) and other.is_ascending(by_rank) {
+    are_matches(result, set.keys, other.keys, (a, b) => a.rank == b.rank)
+  }
+
+  set.map_common(other, by_rank, (mine, theirs) => (mine, theirs))
+}
+
+pub fn pair_maps(
+  map: FlatMap<Key, Int>,
+  other: FlatMap<Key, Int>,
+) -> List<(Entry<Key, Int>, Entry<Key, Int>)> {
+  claim if map.is_ascending(by_rank) and other.is_ascending(by_rank) {
+    are_matches(result, map.entries, other.entries, (a, b) => a.key.rank == b.key.rank)
+  }
+
+  map.map_common(other, by_rank, (mine, theirs) => (mine, theirs))
+}
+
+pub fn pair_map_with_set(
+  map: FlatMap<Key, Int>,
+  set: FlatSet<Key>,
+) -> List<(Entry<Key, Int>, Key)> {
+  claim if map.is_ascending(by_rank) and set.is_ascending(by_rank) {
+    are_matches(result, map.entries, set.keys, (a, b) => a.key.rank == b.rank)
+  }
+
+  map.map_common_with_set(set, by_rank, (entry, key) => (entry, key))
+}
+
+inline spec fn are_matches<A, B>(
+  pairs: [(A, B)],
+  left: [A],
+  right: [B],
+  tie: fn(A, B) -> Bool,
+) -> Bool {
+  common = left.filter(a => right.any(b => tie(a, b)))
+  pairs.size == common.size and every i, a in common {
+    any b in right { tie(a, b) and identical(pairs[i], (a, b)) }
+  }
 }
 
 // A batch gives the same result as inserting its entries one by one, down to which of two tied keys
