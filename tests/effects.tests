@@ -1,0 +1,39 @@
+// The claims leave out closures that have side effects, which can tell when they're called.
+import flatsorted { Entry, FlatMap, FlatSet }
+import random
+import ./model { ascending }
+import ./plain
+
+fn any_keys(edit rng: random.Rng) -> List<Int> {
+  limit = 1 << rng.below(14)
+  List.filled_by(rng.below(3000), _ => rng.below(limit))
+}
+
+test "`combine` is called once for each repeat, by key and then in the batch's order" (seed: u64) {
+  var rng = random.new(seed)
+  stored = any_keys(edit rng)
+  keys = any_keys(edit rng)
+  batch = List.filled_by(keys.size, i => Entry<Int, Int> { key: keys[i], value: i })
+
+  var seen = Set.of(stored), repeats = List<Entry<Int, Int>>()
+  for entry in batch {
+    if seen.has(entry.key) { repeats.push(entry) }
+    seen.add(entry.key)
+  }
+
+  var map = FlatMap.of(stored.map(key => Entry { key, value: -1 }), ascending), calls = List<Int>()
+  map.insert_batch_with(batch, ascending, (edit _stored, take added) => calls.push(added))
+  expect calls == repeats.sorted_by(entry => entry.key).map(entry => entry.value)
+}
+
+test "`make` is called once for each common key, in ascending order" (seed: u64) {
+  var rng = random.new(seed), calls = List<Int>()
+  first = FlatSet.of(any_keys(edit rng), ascending)
+  second = FlatSet.of(any_keys(edit rng), ascending)
+  made = first.map_common(second, ascending, (key, _) => {
+    calls.push(key)
+    key
+  })
+
+  expect calls == plain.common(first.keys, second.keys) and made == calls
+}
