@@ -1,7 +1,7 @@
 # Notes
 
 ## Open questions about the spec
-- The spec has users pass the same comparison to each call, and doesn't say what happens if they don't, or if it isn't a valid order (`<=`, or `<` on keys that include NaN). We don't check, since that would take more comparisons than the spec allows. Such calls give unspecified answers, but still return.
+- The spec has users pass the same comparison to each call, and doesn't say what happens if they don't, or if it isn't a valid order (`<=`, or `<` on keys that include NaN). We don't check. Such calls return, but their answers can be wrong without a sign: by `<=`, `of([1, 1, 2])` keeps both 1s and `has(1)` is false, and by `<`, inserting a NaN key overwrites the first entry's value. Should they panic instead? A few more comparisons in each insertion would catch `<=`, and a NaN among two or more keys, but the package could no longer promise never to panic. Catching every wrong comparison would take more than the spec allows.
 - "Whichever comes first" is read as: intersection is as cheap with the large operand first as with the small one first.
 
 ## Rules that must always hold

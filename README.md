@@ -26,7 +26,7 @@ fn main() {
 demo/main.stet is a longer example.
 
 ## The comparison
-Each call that compares keys takes `before(a, b)`, which says whether `a` comes strictly before `b`. **Pass the same one to every call,** and for an intersection it has to be the one that built both sides. Two keys are the same key if neither comes before the other. It has to be a valid order, so use `<` or `>` and not `<=`, and keep NaN out of float keys.
+Each call that compares keys takes `before(a, b)`, which says whether `a` comes strictly before `b`. **Pass the same one to every call,** and for an intersection it has to be the one that built both sides. Two keys are the same key if neither comes before the other. It has to be a valid order, so use `<` or `>` and not `<=`, and keep NaN out of float keys. Nothing checks this, and by `<` a NaN is the same key as every other, so inserting one into a map overwrites the first entry's value. If a key could be NaN, compare `a.ordered_bits() < b.ordered_bits()`, which also tells -0.0 from 0.0.
 
 Keys and values can be of any type, including borrowed ones and those that can't be copied.
 
@@ -61,7 +61,7 @@ Build a benchmark with `stet build bench/load.stet -o tmp/load`. On one machine,
 
 | `tmp/load …` | What it does | Time | Peak memory |
 |-|-|-:|-:|
-| `search` | Builds 2,000 sets from 41 million unsorted Ints | 1.0 s | 348 MB, of which 305 are keys |
+| `search` | Builds 2,000 sets from 41 million unsorted Ints | 1.0 s | 360 MB, of which 305 are keys |
 | | Intersects 4,000 pairs of them, from alike in size to 2,000 to 1 | 3.4 s | |
 | `weather` | Grows a log to 10 million readings, 1,000 at a time with 1% late | 0.5 s | 158 MB, of which 156 are entries |
 | | Takes 300 batches of corrections | 0.5 s | |
@@ -83,7 +83,7 @@ The package's own code never panics, and a batch's merge and an intersection alw
 - The keys are strictly ascending in a map or a set that's new or comes from `of`. If they are, they still are after an insertion, a removal or a batch, and so are an intersection's.
 - A lookup finds what a search from the start would, and a range has exactly the entries between its ends.
 - However many keys there are, a lookup or a bound takes at most 64 steps, and a range 128. A step is about one pass of a loop. That's with a comparison of two numbers, and a slower one adds its own time.
-- `insert`, `remove` and assigning through `get` do what they say to their key, and leave every other key as it was.
+- `insert` and `remove` do what they say to their key, and leave every other key as it was. Assigning through `get` changes that key's value, and nothing else.
 - `insert_batch` and `of` give exactly the map or set that calling `insert` on each entry would. Of keys that tie, the first that was given stays, and it has the last value.
 - For one sample `combine`, `insert_with` changes only its key's value, to what `combine` makes of it, and `insert_batch_with` gives exactly what calling `insert_with` on each entry would.
 - `intersection` and `restricted_to` have exactly the keys that are on both sides, as the first side has them, with the right values. For two maps, that's with one sample function for making the values.
