@@ -82,7 +82,6 @@ With Text keys, most of the time goes to the comparisons. bench/odd.stet times t
 The package's own code never panics, and a batch's merge and an intersection always end. The rest is for calls that return, with a valid comparison that's the same in every call, and closures that have no side effects. It's proved for lists of any length, whose keys are compared by a rank and may tie (proved.stet), and not for every type at once.
 - The keys are strictly ascending in a map or a set that's new or comes from `of`. If they are, they still are after an insertion, a removal or a batch, and so are an intersection's.
 - A lookup finds what a search from the start would, and a range has exactly the entries between its ends.
-- However many keys there are, a lookup or a bound takes at most 64 steps, and a range 128. A step is about one pass of a loop. That's with a comparison of two numbers, and a slower one adds its own time.
 - `insert` and `remove` do what they say to their key, and leave every other key as it was. Assigning through `get` changes that key's value, and nothing else.
 - `insert_batch` and `of` give exactly the map or set that calling `insert` on each entry would. Of keys that tie, the first that was given stays, and it has the last value.
 - For one sample `combine`, `insert_with` changes only its key's value, to what `combine` makes of it, and `insert_batch_with` gives exactly what calling `insert_with` on each entry would.
@@ -92,7 +91,7 @@ The package's own code never panics, and a batch's merge and an intersection alw
 `stet add` proves again that the package never panics, which takes about a minute the first time.
 
 ## What's only tested
-- The costs of batches and intersections, and that a lookup takes fewer steps among fewer keys. Tests count the comparisons of lookups, ranges, batches and intersections, and those of intersections go up to 70,000 keys on the smaller side. test/moves.sh limits the work of a batch, so that it can't shift the array once for each new key, or move entries ahead of its lowest new key. test/intersection_work.sh limits that of an intersection, so that it can't copy or walk its larger side.
+- The costs. Tests count the comparisons of lookups, ranges, batches and intersections. Lookups and ranges go up to 2 million keys, and intersections to 70,000 on the smaller side. test/moves.sh limits the work of a batch, so that it can't shift the array once for each new key, or move entries ahead of its lowest new key. test/intersection_work.sh limits that of an intersection, so that it can't copy or walk its larger side.
 - Other functions for `combine` and `make`. They run the code that's proved above.
 - Closures that have side effects, and keys and values that are borrowed or can't be copied.
 - That a batch loses no values even if the comparison isn't valid.

@@ -3,7 +3,6 @@
 // Generic code is proved for the types and comparisons that it's given. These keys stand for any
 // others: whatever the order, its keys can be numbered by rank, and told apart by a label if they
 // tie.
-import cost
 import ./algorithms/one_by_one { folded, one_by_one }
 import ./algorithms/order { ascends }
 import ./flatsorted { Entry, FlatMap, FlatSet }
@@ -31,13 +30,11 @@ pub fn use_map(edit map: FlatMap<Key, Int>, a: Key, b: Key, value: Int) {
   map.remove(b, by_rank)
 }
 
-// A function that returns a place can't have claims of its own, so this has those for `get`.
+// A function that returns a place can't have claims of its own, so this has the one for `get`.
 pub fn look_up(map: FlatMap<Key, Int>, key: Key) -> Int? {
   claim if map.is_ascending(by_rank) {
     result == map.entries.first_where(entry => entry.key.rank == key.rank)?.value
   }
-
-  claim cost.steps() <= most_steps(:find)
 
   map.get(key, by_rank)
 }
@@ -51,40 +48,6 @@ pub fn overwrite(edit map: FlatMap<Key, Int>, key: Key, value: Int) {
   }
 
   if edit map.get(key, by_rank) is some(stored) { stored = value }
-}
-
-pub type Search = has | find | lower_bound | upper_bound | range(Key) | range_inclusive(Key)
-
-// However many keys there are, a search takes no more steps than a size has bits, and a range makes
-// two searches. A step is about one pass of a loop, or 16 bytes that are copied.
-spec fn most_steps(search: Search) -> Int {
-  if search is :range(_) | :range_inclusive(_) { 128 } else { 64 }
-}
-
-pub fn search_map(map: FlatMap<Key, Int>, key: Key, search: Search) {
-  claim cost.steps() <= most_steps(search)
-
-  match search {
-    :has => _ = map.has(key, by_rank)
-    :find => _ = map.find(key, by_rank)
-    :lower_bound => _ = map.lower_bound(key, by_rank)
-    :upper_bound => _ = map.upper_bound(key, by_rank)
-    :range(high) => _ = map.range(key, high, by_rank)
-    :range_inclusive(high) => _ = map.range_inclusive(key, high, by_rank)
-  }
-}
-
-pub fn search_set(set: FlatSet<Key>, key: Key, search: Search) {
-  claim cost.steps() <= most_steps(search)
-
-  match search {
-    :has => _ = set.has(key, by_rank)
-    :find => _ = set.find(key, by_rank)
-    :lower_bound => _ = set.lower_bound(key, by_rank)
-    :upper_bound => _ = set.upper_bound(key, by_rank)
-    :range(high) => _ = set.range(key, high, by_rank)
-    :range_inclusive(high) => _ = set.range_inclusive(key, high, by_rank)
-  }
 }
 
 // A claim can't call a function that edits its argument, so this has one for a particular

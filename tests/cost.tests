@@ -19,8 +19,9 @@ fn multiples(count: Int, step: Int, start: Int = 0) -> FlatSet<Int> {
 
 fn entries_of(keys: [Int]) -> List<Entry<Int, Int>> { keys.map(key => Entry { key, value: key }) }
 
+// From 524,288 keys on, a search ends in a window of a fixed size.
 test "a lookup, or finding one end of a range, takes one binary search" {
-  size = each(0, 1, 2, 1000, 20_000)
+  size = each(0, 1, 2, 1000, 20_000, 2_000_000)
   set = multiples(size, 2)
   map = FlatMap.of(entries_of(set.keys), ascending)
   for key in [-1, 0, 1, size, size + 1, 2 * size - 2, 2 * size] {
