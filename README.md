@@ -88,10 +88,11 @@ The package's own code never panics, and a batch's merge and an intersection alw
 - `intersection` and `restricted_to` have exactly the keys that are on both sides, as the first side has them, with the right values. For two maps, that's with one sample function for making the values.
 - With a `make` that returns both of its arguments, `map_common` and `map_common_with_set` give exactly the pairs that match, in order.
 
-`stet add` proves again that the package never panics, which takes about a minute the first time.
+`stet add` proves again that the package never panics, which takes a minute or two the first time.
 
 ## What's only tested
 - The costs. Tests count the comparisons of lookups, ranges, batches and intersections. Lookups and ranges go up to 2 million keys, and intersections to 70,000 on the smaller side. test/moves.sh limits the work of a batch, so that it can't shift the array once for each new key, or move entries ahead of its lowest new key. test/intersection_work.sh limits that of an intersection, so that it can't copy or walk its larger side.
+- The memory that a batch or an intersection leaves behind.
 - Other functions for `combine` and `make`. They run the code that's proved above.
 - Closures that have side effects, and keys and values that are borrowed or can't be copied.
 - That a batch loses no values even if the comparison isn't valid.
