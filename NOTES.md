@@ -1,19 +1,24 @@
 # Notes
 
 ## Open questions about the spec
-- The spec has users pass the same comparison to each call, and doesn't say what happens if they don't, or if it isn't a valid order (`<=`, or `<` on keys that include NaN). We don't check. Such calls return, but their answers can be wrong without a sign: by `<=`, `of([1, 1, 2])` keeps both 1s and `has(1)` is false, and by `<`, inserting a NaN key overwrites the first entry's value. Should they panic instead? A few more comparisons in each insertion would catch `<=`, and a NaN among two or more keys, but the package could no longer promise never to panic. Catching every wrong comparison would take more than the spec allows.
-- "Whichever comes first" is read as: intersection is as cheap with the large operand first as with the small one first.
+- Does anyone use a whole `FlatSet` or `FlatMap` as a key of std's `Map` or `Set`? That used to compile, and now they have to use its `keys` or `entries`. A List doesn't tell how much room it has, so to know when to give some back, each now has a private count. `==` has to ignore that, and Stet won't hash a type that has its own `==`. The other way to bound the memory is to copy all that stays in every removal, which takes 40 ms to drop the last of 10 million entries. We took that to be against "entries ahead of the lowest key taken out stay where they are".
 
 ## Rules that must always hold
-These are for a valid comparison that's the same in every call.
-1. Keys are always strictly ascending, so no key is there twice.
-2. A lookup finds what I put under that key, and changing one key never loses or alters another.
-3. Inserting a batch gives the same result as inserting its entries one by one.
-4. A range has every entry between its ends, and no other.
-5. An intersection has exactly the keys that a plain scan would find.
-6. Big data stays cheap. Lookups and a range's ends take logarithmic time, a batch costs its sort and one merge, and an intersection is at most linear in the smaller side and logarithmic in the larger, in either order.
-7. A batch or an intersection leaves memory in proportion to the keys in its result, and not to its input.
+1. A wrong or changed comparison isn't checked, and may give wrong answers. But it never causes a panic, and a removal still loses no entry.
+
+The rest are for a valid comparison that's the same in every call.
+
+2. Keys are always strictly ascending, so no key is there twice. That includes what a removal hands back, and a difference.
+3. A lookup finds what I put under that key, and changing one key never loses or alters another.
+4. Inserting or removing a batch gives the same result as inserting or removing its entries one by one.
+5. A range has every entry between its ends, and no other.
+6. An intersection has exactly the keys that a plain scan would find, and a difference has exactly the entries of its first side that the intersection leaves out.
+7. After a removal by range, batch or test, every entry that I had is either still there or handed back, unchanged, and never both. Those handed back are exactly the ones that I asked for.
+8. A removal's test is asked exactly once about each entry, in ascending order.
+9. Big data stays cheap. Lookups and a range's ends take logarithmic time, a batch costs its sort and one merge, and an intersection is at most linear in the smaller side and logarithmic in the larger, in either order. A difference costs that and the copying of its result. Removing a batch costs its sort, an intersection and one pass.
+10. No removal shifts the array once for each key. Entries ahead of the lowest key taken out stay where they are, unless room is being given back, and a removal that finds nothing moves nothing.
+11. A batch, an intersection or a difference leaves memory in proportion to the keys in its result, and not to its input. Once a removal by range, batch or test has taken something out, what stays and what's handed back each keep memory in proportion to their own keys.
 
 ## Other rules
 - `insert_batch_with` calls `combine` in order of key, and for each key in the batch's order. Only a `combine` with side effects can tell that from one-by-one insertion.
-- `remove` doesn't give memory back, so a map or a set keeps the room that it needed at its largest.
+- `remove` doesn't give memory back. A removal by range, batch or test does, if it takes something out and leaves at most half of the most keys that there have been since room was last given back.
