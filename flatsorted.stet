@@ -9,6 +9,7 @@ pub module
 
 must not panic
 
+import ./algorithms/extract
 import ./algorithms/intersect
 import ./algorithms/one_by_one {
   adds_their_keys, can_insert, folded, inserts_between, keeps_ascending_batch, one_by_one,

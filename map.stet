@@ -198,6 +198,56 @@ pub fn FlatMap.remove(edit self, key: K, before: fn(K, K) -> Bool) -> ignorable 
   take entry.value
 }
 
+// Takes out the entries that `range` would show, and hands them back.
+pub fn FlatMap.remove_range(
+  edit self,
+  low: K,
+  high: K,
+  before: fn(K, K) -> Bool,
+) -> ignorable FlatMap<K, V> {
+  from self
+
+  start = @lower_bound(low, before)
+  @remove_between(start, max(start, @lower_bound(high, before)))
+}
+
+// Like `remove_range`, but includes `high`.
+pub fn FlatMap.remove_range_inclusive(
+  edit self,
+  low: K,
+  high: K,
+  before: fn(K, K) -> Bool,
+) -> ignorable FlatMap<K, V> {
+  from self
+
+  start = @lower_bound(low, before)
+  @remove_between(start, max(start, @upper_bound(high, before)))
+}
+
+// Takes out everything that's strictly before `high`, and hands it back.
+pub fn FlatMap.remove_before(
+  edit self,
+  high: K,
+  before: fn(K, K) -> Bool,
+) -> ignorable FlatMap<K, V> {
+  from self
+
+  @remove_between(0, @lower_bound(high, before))
+}
+
+// Takes out everything from `low` on, and hands it back.
+pub fn FlatMap.remove_from(edit self, low: K, before: fn(K, K) -> Bool) -> ignorable FlatMap<K, V> {
+  from self
+
+  @remove_between(@lower_bound(low, before), @entries.size)
+}
+
+fn FlatMap.remove_between(edit self, start: Size, end: Size) -> FlatMap<K, V> {
+  require start <= end <= @entries.size
+
+  FlatMap { entries: extract.take_between(edit @entries, start, end) }
+}
+
 // Returns the keys that are in both maps, copied from this one, each with what `combine` makes of
 // its two values. The cost is at most linear in the smaller map and logarithmic in the larger,
 // whichever that is.

@@ -144,6 +144,52 @@ pub fn FlatSet.remove(edit self, key: K, before: fn(K, K) -> Bool) -> ignorable 
   true
 }
 
+// Takes out the keys that `range` would show, and hands them back.
+pub fn FlatSet.remove_range(
+  edit self,
+  low: K,
+  high: K,
+  before: fn(K, K) -> Bool,
+) -> ignorable FlatSet<K> {
+  from self
+
+  start = @lower_bound(low, before)
+  @remove_between(start, max(start, @lower_bound(high, before)))
+}
+
+// Like `remove_range`, but includes `high`.
+pub fn FlatSet.remove_range_inclusive(
+  edit self,
+  low: K,
+  high: K,
+  before: fn(K, K) -> Bool,
+) -> ignorable FlatSet<K> {
+  from self
+
+  start = @lower_bound(low, before)
+  @remove_between(start, max(start, @upper_bound(high, before)))
+}
+
+// Takes out everything that's strictly before `high`, and hands it back.
+pub fn FlatSet.remove_before(edit self, high: K, before: fn(K, K) -> Bool) -> ignorable FlatSet<K> {
+  from self
+
+  @remove_between(0, @lower_bound(high, before))
+}
+
+// Takes out everything from `low` on, and hands it back.
+pub fn FlatSet.remove_from(edit self, low: K, before: fn(K, K) -> Bool) -> ignorable FlatSet<K> {
+  from self
+
+  @remove_between(@lower_bound(low, before), @keys.size)
+}
+
+fn FlatSet.remove_between(edit self, start: Size, end: Size) -> FlatSet<K> {
+  require start <= end <= @keys.size
+
+  FlatSet { keys: extract.take_between(edit @keys, start, end) }
+}
+
 // Returns the keys that are in both sets, copied from this one. The cost is at most linear in the
 // smaller set and logarithmic in the larger, whichever that is.
 pub fn FlatSet.intersection<K: Copy>(

@@ -1,6 +1,6 @@
 import flatsorted { Entry, FlatMap }
 import random
-import ./model { Key, Model, ascending, by_rank, join }
+import ./model { Key, Model, Removal, ascending, by_rank, join }
 
 test "an empty map has nothing to find or remove" {
   var map = FlatMap<Int, Text>.new()
@@ -31,6 +31,7 @@ type Step =
   | insert_batch_joined(List<Entry<Key, Text>>)
   | edit_value(Key)
   | remove(Key)
+  | remove_many(Removal)
 
 test "a map agrees with the model after every step" (steps: List<Step>) {
   var map = FlatMap<Key, Text>.new(), model = Model.new()
@@ -59,6 +60,16 @@ test "a map agrees with the model after every step" (steps: List<Step>) {
       :remove(key) => {
         expect map.remove(key, by_rank) == model.get(key)
         model.remove(key)
+      }
+      :remove_many(removal) => {
+        taken = match removal {
+          :range(low, high) => map.remove_range(low, high, by_rank)
+          :range_inclusive(low, high) => map.remove_range_inclusive(low, high, by_rank)
+          :before(high) => map.remove_before(high, by_rank)
+          :from(low) => map.remove_from(low, by_rank)
+        }
+
+        expect taken.entries == model.remove_many(removal)
       }
     }
 

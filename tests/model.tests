@@ -44,3 +44,21 @@ pub fn Model.insert_joined(edit self, key: Key, value: Str) {
 }
 
 pub fn Model.remove(edit self, key: Key) { @unsorted.retain(entry => entry.key.rank != key.rank) }
+
+pub type Removal = range(Key, Key) | range_inclusive(Key, Key) | before(Key) | from(Key)
+
+pub fn Removal.asks_for(self, key: Key) -> Bool {
+  match self {
+    :range(low, high) => low.rank <= key.rank < high.rank
+    :range_inclusive(low, high) => low.rank <= key.rank <= high.rank
+    :before(high) => key.rank < high.rank
+    :from(low) => low.rank <= key.rank
+  }
+}
+
+// Removes the entries that are asked for one by one, and returns them.
+pub fn Model.remove_many(edit self, removal: Removal) -> List<Entry<Key, Text>> {
+  taken = @entries().filter(entry => removal.asks_for(entry.key))
+  for entry in taken { @remove(entry.key) }
+  taken
+}

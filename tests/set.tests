@@ -1,12 +1,12 @@
 import flatsorted { FlatSet }
-import ./model { Key, Model, ascending, by_rank, keys_of_bits }
+import ./model { Key, Model, Removal, ascending, by_rank, keys_of_bits }
 
 test "a set sorts its keys and drops the repeats" {
   expect FlatSet<Int>.of([3, 1, 3, 2, 1], ascending).keys == [1, 2, 3]
   expect FlatSet<Int>.of([], ascending).is_empty()
 }
 
-type Step = insert(Key) | insert_batch(List<Key>) | remove(Key)
+type Step = insert(Key) | insert_batch(List<Key>) | remove(Key) | remove_many(Removal)
 
 test "a set agrees with the model after every step" (steps: List<Step>) {
   var set = FlatSet<Key>.new(), model = Model.new()
@@ -23,6 +23,16 @@ test "a set agrees with the model after every step" (steps: List<Step>) {
       :remove(key) => {
         expect set.remove(key, by_rank) == (model.get(key) is not none)
         model.remove(key)
+      }
+      :remove_many(removal) => {
+        taken = match removal {
+          :range(low, high) => set.remove_range(low, high, by_rank)
+          :range_inclusive(low, high) => set.remove_range_inclusive(low, high, by_rank)
+          :before(high) => set.remove_before(high, by_rank)
+          :from(low) => set.remove_from(low, by_rank)
+        }
+
+        expect taken.keys == model.remove_many(removal).map(entry => entry.key)
       }
     }
 

@@ -1,0 +1,84 @@
+// Removals of many keys. map.tests and set.tests also compare them with the model.
+import flatsorted { Entry, FlatMap, FlatSet }
+import ./model { ascending, keys_of_bits }
+
+type Log = FlatMap<Int, Text>
+
+fn new_log() -> Log {
+  readings = [(6, "a"), (9, "b"), (12, "c"), (15, "d")]
+  FlatMap.of(readings.map(((key, value)) => Entry<Int, Text> { key, value }), ascending)
+}
+
+fn shown(log: Log) -> Text {
+  log.entries.map(entry => "{entry.key}={entry.value}").join(" ")
+}
+
+fn expect_of_log(remove: fn(edit Log) -> Log, taken: Str, left: Str) {
+  var log = new_log()
+  expect shown(remove(edit log)) == taken
+  expect shown(log) == left
+
+  var empty = FlatMap<Int, Text>.new()
+  expect remove(edit empty).is_empty()
+  expect empty.is_empty()
+}
+
+test "a range's high end is left out or included" {
+  expect_of_log((edit log) => log.remove_range(9, 15, ascending), "9=b 12=c", "6=a 15=d")
+  expect_of_log((edit log) => log.remove_range_inclusive(9, 15, ascending), "9=b 12=c 15=d", "6=a")
+  expect_of_log((edit log) => log.remove_range(9, 9, ascending), "", shown(new_log()))
+  expect_of_log((edit log) => log.remove_range_inclusive(9, 9, ascending), "9=b", "6=a 12=c 15=d")
+}
+
+test "ends that are the wrong way round take out nothing" {
+  expect_of_log((edit log) => log.remove_range(15, 9, ascending), "", shown(new_log()))
+  expect_of_log((edit log) => log.remove_range_inclusive(15, 9, ascending), "", shown(new_log()))
+}
+
+test "a range may be open, and its end needn't be a stored key" {
+  expect_of_log((edit log) => log.remove_before(12, ascending), "6=a 9=b", "12=c 15=d")
+  expect_of_log((edit log) => log.remove_from(12, ascending), "12=c 15=d", "6=a 9=b")
+  expect_of_log((edit log) => log.remove_from(10, ascending), "12=c 15=d", "6=a 9=b")
+}
+
+fn descending(a: Int, b: Int) -> Bool { a > b }
+
+test "the comparison decides which end is the low one" {
+  var set = FlatSet<Int>.of([3, 7, 19, 40], descending), other = copy set
+  expect set.remove_range(19, 3, descending).keys == [19, 7]
+  expect set.keys == [40, 3]
+  expect other.remove_before(7, descending).keys == [40, 19]
+  expect other.keys == [7, 3]
+}
+
+test "a removal takes out what the range shows, for every small set" {
+  set = FlatSet.of(keys_of_bits(each(0..32)), ascending)
+  for low in -1..=5 {
+    for high in -1..=5 {
+      var open = copy set, closed = copy set
+      expect open.remove_range(low, high, ascending).keys == set.range(low, high, ascending)
+      expect open.keys == set.keys.filter(key => not low <= key < high)
+      expect closed.remove_range_inclusive(low, high, ascending).keys
+        == set.range_inclusive(low, high, ascending)
+      expect closed.keys == set.keys.filter(key => not low <= key <= high)
+    }
+  }
+}
+
+fn alphabetical(a: Str, b: Str) -> Bool { a < b }
+
+// The results outlive both the ends that were passed and the set that they came from.
+fn cut_up(text: Str) -> List<FlatSet<Str>> {
+  var set = FlatSet.of(text.words().list(), alphabetical)
+  ends: Text = "bcf"
+  [
+    set.remove_before(ends[..1], alphabetical),
+    set.remove_range(ends[..1], ends[1..2], alphabetical),
+    set.remove_range_inclusive(ends[..1], ends[1..2], alphabetical),
+    set.remove_from(ends[2..], alphabetical),
+  ]
+}
+
+test "borrowed keys that are handed back only borrow their own text" {
+  expect cut_up("f e d c b a").map(set => set.keys.join(" ")) == ["a", "b", "c", "f"]
+}
