@@ -5,7 +5,11 @@ part of flatsorted
 pub data Entry<K, V> { key: K, value: V }
 
 // The entries are in strictly ascending order of key.
-pub type FlatMap<K, V> { pub readonly entries: List<Entry<K, V>> }
+pub type FlatMap<K, V> { pub readonly entries: List<Entry<K, V>>, room: Room = Room.new() }
+
+FlatMap<K: Equal, V: Equal> is Equal {
+  fn equals(self, other: Self) -> Bool { @entries == other.entries }
+}
 
 // What the claims assume and keep: `before` is a valid order, and the keys strictly ascend by it.
 pub spec fn FlatMap.is_ascending(self, before: fn(K, K) -> Bool) -> Bool {
@@ -194,7 +198,9 @@ pub fn FlatMap.remove(edit self, key: K, before: fn(K, K) -> Bool) -> ignorable 
     }
   }
 
-  entry = @entries.remove(try @find(key, before))
+  at = try @find(key, before)
+  @room.note_size(@entries.size)
+  entry = @entries.remove(at)
   take entry.value
 }
 
@@ -245,7 +251,7 @@ pub fn FlatMap.remove_from(edit self, low: K, before: fn(K, K) -> Bool) -> ignor
 fn FlatMap.remove_between(edit self, start: Size, end: Size) -> FlatMap<K, V> {
   require start <= end <= @entries.size
 
-  FlatMap { entries: extract.take_between(edit @entries, start, end) }
+  FlatMap { entries: extract.take_between(edit @entries, edit @room, start, end) }
 }
 
 // Returns the keys that are in both maps, copied from this one, each with what `combine` makes of

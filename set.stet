@@ -3,7 +3,11 @@
 part of flatsorted
 
 // The keys are in strictly ascending order.
-pub type FlatSet<K> { pub readonly keys: List<K> }
+pub type FlatSet<K> { pub readonly keys: List<K>, room: Room = Room.new() }
+
+FlatSet<K: Equal> is Equal {
+  fn equals(self, other: Self) -> Bool { @keys == other.keys }
+}
 
 // What the claims assume and keep: `before` is a valid order, and the keys strictly ascend by it.
 pub spec fn FlatSet.is_ascending(self, before: fn(K, K) -> Bool) -> Bool {
@@ -140,6 +144,7 @@ pub fn FlatSet.remove(edit self, key: K, before: fn(K, K) -> Bool) -> ignorable 
   )
 
   at = @find(key, before) else return false
+  @room.note_size(@keys.size)
   _ = @keys.remove(at)
   true
 }
@@ -187,7 +192,7 @@ pub fn FlatSet.remove_from(edit self, low: K, before: fn(K, K) -> Bool) -> ignor
 fn FlatSet.remove_between(edit self, start: Size, end: Size) -> FlatSet<K> {
   require start <= end <= @keys.size
 
-  FlatSet { keys: extract.take_between(edit @keys, start, end) }
+  FlatSet { keys: extract.take_between(edit @keys, edit @room, start, end) }
 }
 
 // Returns the keys that are in both sets, copied from this one. The cost is at most linear in the

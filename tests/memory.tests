@@ -1,6 +1,7 @@
 // Limits the memory that a map or a set still holds once a call has returned.
 import flatsorted { Entry, FlatMap, FlatSet }
 import random
+import sim
 import tasks
 import ./model { ascending }
 
@@ -56,4 +57,123 @@ test "an intersection leaves memory in proportion to the keys that it found" {
   first = FlatSet.of(List.filled_by(size, i => i), ascending)
   second = FlatSet.of(List.filled_by(size, i => if i < common { i } else { size + i }), ascending)
   expect_little_spare_room(8 * common, 8 * size, () => first.intersection(second, ascending))
+}
+
+// The ways to take out the keys from `low` up to `high`.
+type Kind = range | range_inclusive
+
+fn Kind.cut_set(self, edit set: FlatSet<Int>, low: Int, high: Int) -> ignorable FlatSet<Int> {
+  match self {
+    :range => set.remove_range(low, high, ascending)
+    :range_inclusive => set.remove_range_inclusive(low, high - 1, ascending)
+  }
+}
+
+fn Kind.cut_map(
+  self,
+  edit map: FlatMap<Int, Int>,
+  low: Int,
+  high: Int,
+) -> ignorable FlatMap<Int, Int> {
+  match self {
+    :range => map.remove_range(low, high, ascending)
+    :range_inclusive => map.remove_range_inclusive(low, high - 1, ascending)
+  }
+}
+
+fn set_below(size: Int) -> FlatSet<Int> { FlatSet.of(List.filled_by(size, key => key), ascending) }
+
+fn map_below(size: Int) -> FlatMap<Int, Int> {
+  FlatMap.of(List.filled_by(size, key => Entry<Int, Int> { key, value: key }), ascending)
+}
+
+test "what stays and what's handed back each keep memory in proportion to their own keys" {
+  kind = each(Kind.all)
+  (low, high) = each((5, 1000), (0, 5), (0, 995), (995, 1000), (0, 1000), (200, 800), (300, 700))
+  taken = high - low
+  expect_little_spare_room(8 * (1000 - taken), 8000, () => {
+    var set = set_below(1000)
+    kind.cut_set(edit set, low, high)
+    set
+  })
+
+  expect_little_spare_room(8 * taken, 8000, () => {
+    var set = set_below(1000)
+    kind.cut_set(edit set, low, high)
+  })
+
+  expect_little_spare_room(16 * (1000 - taken), 16_000, () => {
+    var map = map_below(1000)
+    kind.cut_map(edit map, low, high)
+    map
+  })
+
+  expect_little_spare_room(16 * taken, 16_000, () => {
+    var map = map_below(1000)
+    kind.cut_map(edit map, low, high)
+  })
+}
+
+// The keys from `singly_from` on go by `remove`, which keeps their room.
+test "room is given back even if the keys went one at a time" {
+  kind = each(Kind.all)
+  singly_from = each(6, 300)
+  expect_little_spare_room(8 * 5, 8 * 300, () => {
+    var set = set_below(300)
+    for key in reverse singly_from..300 { set.remove(key, ascending) }
+    for key in reverse 5..singly_from { kind.cut_set(edit set, key, key + 1) }
+    set
+  })
+
+  expect_little_spare_room(16 * 5, 16 * 300, () => {
+    var map = map_below(300)
+    for key in reverse singly_from..300 { map.remove(key, ascending) }
+    for key in reverse 5..singly_from { kind.cut_map(edit map, key, key + 1) }
+    map
+  })
+}
+
+test "`remove` keeps its room, and so does a removal that finds nothing" {
+  kind = each(Kind.all)
+  var set = set_below(1000), map = map_below(1000)
+  bytes = sim.bytes_allocated(() => {
+    for key in reverse 200..1000 {
+      set.remove(key, ascending)
+      map.remove(key, ascending)
+    }
+
+    kind.cut_set(edit set, 200, 201)
+    kind.cut_map(edit map, 200, 201)
+    for key in 200..1000 {
+      set.insert(key, ascending)
+      map.insert(key, key, ascending)
+    }
+  })
+
+  expect bytes <= 256
+}
+
+test "once room has been given back, keys come and go without moving the rest to a new array" {
+  kind = each(Kind.all)
+  var set = set_below(20_000)
+  kind.cut_set(edit set, 4096, 20_000)
+  set.insert(4096, ascending)
+  for _ in 0..3 {
+    expect sim.bytes_allocated(() => { kind.cut_set(edit set, 4095, 4097) }) <= 512
+    expect sim.bytes_allocated(() => set.insert_batch([4095, 4096], ascending)) <= 512
+  }
+}
+
+test "maps and sets are equal by their entries, whatever room they have" {
+  var set = set_below(10), map = map_below(10)
+  set.remove(9, ascending)
+  map.remove(9, ascending)
+  expect set == set_below(9) and map == map_below(9)
+
+  set.remove_from(8, ascending)
+  map.remove_from(8, ascending)
+  expect set == set_below(8) and map == map_below(8)
+
+  map.insert(0, -1, ascending)
+  expect set != set_below(9) and map != map_below(8)
 }
