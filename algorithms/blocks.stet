@@ -35,41 +35,59 @@ pub inline fn has_block<A, B, K>(
 }
 
 // Adds what `make` gives for each pair of items whose keys tie, for one block and then for as many
-// more as the two sides keep taking turns in. Returns the longer list, and how much of each side
-// it used up.
+// more as the two sides keep taking turns in. Returns the longer list, and the position that it
+// reached on each side.
 pub inline fn match_blocks<A, B, K, R>(
   small: [A],
   large: [B],
+  small_start: Size,
+  large_start: Size,
   take made: List<R>,
   small_key: fn(A) -> read K,
   large_key: fn(B) -> read K,
   before: fn(K, K) -> Bool,
-  make: fn(A, B) -> R,
+  make: fn(A, B, Int, Int) -> R,
 ) -> (List<R>, Size, Size) {
-  require small.size >= block_size, large.size >= window_size
+  require small_start + block_size <= small.size, large_start + window_size <= large.size
 
   spec is_valid = both_ascend(small, large, small_key, large_key, before)
-    and not before(large_key(large[large.size - window_size]), small_key(small[block_size - 1]))
-  spec wanted = old made + scanned(small, large, small_key, large_key, before, make)
+    and belongs_within(
+      large,
+      large_start,
+      large.size,
+      small_key(small[small_start]),
+      large_key,
+      before,
+    )
+    and not before(
+      large_key(large[large.size - window_size]),
+      small_key(small[small_start + block_size - 1]),
+    )
+  spec wanted =
+    old made + scanned(small, large, small_start, large_start, small_key, large_key, before, make)
 
-  claim 0 < result.1 <= small.size and result.2 <= large.size
+  claim small_start < result.1 <= small.size and large_start <= result.2 <= large.size
+  claim if is_valid and result.1 < small.size {
+    belongs_within(large, result.2, large.size, small_key(small[result.1]), large_key, before)
+  }
+
   claim if is_valid {
     identical(
-      result.0 + scanned(small[result.1..], large[result.2..], small_key, large_key, before, make),
+      result.0 + scanned(small, large, result.1, result.2, small_key, large_key, before, make),
       wanted,
     )
   }
 
-  var done: Size = 0, start: Size = 0
+  var done: Size = small_start, start: Size = large_start
   var places: [Size; block_size] = [0; block_size], hits = [u8(0); block_size]
   reachable = large[..large.size - window_size]
 
   // A first stride that's longer than a block's share of the large side is usually the last.
-  share = large.size / (small.size / block_size)
+  share = (large.size - large_start) / ((small.size - small_start) / block_size)
   stride = share + share / 4 + 1
   loop {
     invariant if is_valid {
-      identical(made + scanned(small[done..], large, small_key, large_key, before, make), wanted)
+      identical(made + scanned(small, large, done, 0, small_key, large_key, before, make), wanted)
     }
 
     invariant if is_valid {
@@ -97,24 +115,25 @@ pub inline fn match_blocks<A, B, K, R>(
     for n, hit in hits[..count] {
       invariant made.size == earlier.size + n and identical(made[..earlier.size], earlier)
       invariant every h in 0..n {
-        identical(made[earlier.size + h], make(small[done + hits[h]], large[places[hits[h]]]))
+        (i, j) = (done + hits[h], places[hits[h]])
+        identical(made[earlier.size + h], make(small[i], large[j], i, j))
       }
 
-      made.push(make(small[done + hit], large[places[hit]]))
+      made.push(make(small[done + hit], large[places[hit]], done + hit, places[hit]))
     }
 
     proof if is_valid {
-      take_hits(small[done..], large, places, block_size, small_key, large_key, before)
+      take_hits(small, large, done, places, block_size, small_key, large_key, before)
     }
 
     takes_turns = count < block_size - run_size and ends[run_count - 1] - start >= run_size
     done += block_size
     start = ends[run_count - 1]
     if not takes_turns
-        or done == most_keys
+        or done == small_start + most_keys
         or not has_block(small[done..], large, small_key, large_key, before) {
       proof if is_valid {
-        skip_right(small[done..], large, start, small_key, large_key, before)
+        skip_right(small, large, done, 0, start, small_key, large_key, before)
       }
 
       return (made, done, start)
@@ -363,25 +382,31 @@ spec fn hits_among<A, B, K>(
 proof fn take_hits<A, B, K>(
   small: [A],
   large: [B],
+  done: Int,
   places: [Size],
   count: Int,
   small_key: fn(A) -> read K,
   large_key: fn(B) -> read K,
   before: fn(K, K) -> Bool,
 ) {
-  require both_ascend(small, large, small_key, large_key, before), 0 <= count
-  require are_placed(small, large, places, count, small_key, large_key, before)
+  require both_ascend(small, large, small_key, large_key, before),
+    0 <= done <= small.size,
+    0 <= count
+  require are_placed(small[done..], large, places, count, small_key, large_key, before)
   require every n in 0..count { places[n] < large.size }
   decreases count
 
-  spec hits = hits_among(small, large, count, small_key, large_key, before)
-  spec all = scan(small, large, small_key, large_key, before)
+  spec hits = hits_among(small[done..], large, count, small_key, large_key, before)
+  spec all = scan(small, large, done, 0, small_key, large_key, before)
   claim hits.size <= all.size
-    and identical(all[hits.size..], scan(small[count..], large, small_key, large_key, before))
-  claim every n, hit in hits { identical(all[n], (small[hit], large[places[hit]])) }
+    and identical(
+      all[hits.size..],
+      scan(small, large, done + count, 0, small_key, large_key, before),
+    )
+  claim every n, hit in hits { identical(all[n], (done + hit, places[hit])) }
 
   if count > 0 {
-    take_hits(small, large, places, count - 1, small_key, large_key, before)
-    take_first(small[count - 1..], large, places[count - 1], small_key, large_key, before)
+    take_hits(small, large, done, places, count - 1, small_key, large_key, before)
+    take_first(small, large, done + count - 1, places[count - 1], small_key, large_key, before)
   }
 }

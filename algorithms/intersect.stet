@@ -35,7 +35,10 @@ pub fn map_common<A, B, K, R>(
   spec common = left.filter(a => right.any(b => ties(left_key(a), right_key(b), before)))
 
   claim if is_valid {
-    identical(result, scanned(left, right, left_key, right_key, before, make))
+    identical(
+      result,
+      scanned(left, right, 0, 0, left_key, right_key, before, (a, b, _, _) => make(a, b)),
+    )
   }
 
   claim if is_valid {
@@ -48,12 +51,35 @@ pub fn map_common<A, B, K, R>(
 
   claim terminates
 
-  proof if is_valid { finds_common_keys(left, right, left_key, right_key, before) }
+  proof if is_valid {
+    finds_common_keys(left, right, 0, 0, left_key, right_key, before)
+  }
+
+  map_matches(left, right, left_key, right_key, before, (a, b, _, _) => make(a, b))
+}
+
+// Like `map_common`, but `make` is also given the two items' positions.
+fn map_matches<A, B, K, R>(
+  left: [A],
+  right: [B],
+  left_key: fn(A) -> read K,
+  right_key: fn(B) -> read K,
+  before: fn(K, K) -> Bool,
+  make: fn(A, B, Int, Int) -> R,
+) -> List<R> {
+  spec is_valid = both_ascend(left, right, left_key, right_key, before)
+
+  claim if is_valid {
+    identical(result, scanned(left, right, 0, 0, left_key, right_key, before, make))
+  }
+
+  claim terminates
+
   if left.size <= right.size {
     search_for_each(left, right, left_key, right_key, before, make)
   } else {
-    proof if is_valid { swap_sides(left, right, left_key, right_key, before) }
-    search_for_each(right, left, right_key, left_key, before, (b, a) => make(a, b))
+    proof if is_valid { swap_sides(left, right, 0, 0, left_key, right_key, before) }
+    search_for_each(right, left, right_key, left_key, before, (b, a, j, i) => make(a, b, i, j))
   }
 }
 
@@ -63,10 +89,10 @@ fn search_for_each<A, B, K, R>(
   small_key: fn(A) -> read K,
   large_key: fn(B) -> read K,
   before: fn(K, K) -> Bool,
-  make: fn(A, B) -> R,
+  make: fn(A, B, Int, Int) -> R,
 ) -> List<R> {
   claim if both_ascend(small, large, small_key, large_key, before) {
-    identical(result, scanned(small, large, small_key, large_key, before, make))
+    identical(result, scanned(small, large, 0, 0, small_key, large_key, before, make))
   }
 
   if small.size <= large.size / lopsided_ratio {
@@ -74,7 +100,7 @@ fn search_for_each<A, B, K, R>(
   }
 
   if small.size < sampled_size {
-    return leapfrog(small, large, [], small_key, large_key, before, make)
+    return leapfrog(small, large, 0, 0, [], small_key, large_key, before, make)
   }
 
   // A long result would be copied each time that it outgrew its list. So the first sixteenth is a
@@ -82,13 +108,14 @@ fn search_for_each<A, B, K, R>(
   cut = small.size / 16
   large_cut = large.partition_point(item => before(large_key(item), small_key(small[cut])))
   proof if both_ascend(small, large, small_key, large_key, before) {
-    split_at(small, large, cut, large_cut, small_key, large_key, before)
+    split_at(small, large, 0, 0, cut, large_cut, small_key, large_key, before)
   }
 
-  var made = leapfrog(small[..cut], large[..large_cut], [], small_key, large_key, before, make)
+  var made =
+    leapfrog(small[..cut], large[..large_cut], 0, 0, [], small_key, large_key, before, make)
   room = min(17 * made.size, small.size)
   made.reserve_exact(room - made.size)
-  made = leapfrog(small[cut..], large[large_cut..], made, small_key, large_key, before, make)
+  made = leapfrog(small, large, cut, large_cut, made, small_key, large_key, before, make)
   if made.size < room / 2 { made.shrink_to_fit() }
   made
 }
@@ -101,22 +128,38 @@ fn search_for_each<A, B, K, R>(
 fn leapfrog<A, B, K, R>(
   small: [A],
   large: [B],
+  small_start: Size,
+  large_start: Size,
   take made: List<R>,
   small_key: fn(A) -> read K,
   large_key: fn(B) -> read K,
   before: fn(K, K) -> Bool,
-  make: fn(A, B) -> R,
+  make: fn(A, B, Int, Int) -> R,
 ) -> List<R> {
   spec is_valid = both_ascend(small, large, small_key, large_key, before)
-  spec wanted = old made + scanned(small, large, small_key, large_key, before, make)
+    and (small_start >= small.size
+      or belongs_within(
+        large,
+        large_start,
+        large.size,
+        small_key(small[small_start]),
+        large_key,
+        before,
+      ))
+  spec wanted =
+    old made + scanned(small, large, small_start, large_start, small_key, large_key, before, make)
 
   claim if is_valid { identical(result, wanted) }
 
   // The gallops so far have earned their cost once `i` reaches `due`.
-  var i: Size = 0, j: Size = 0, due = -2 * gallop_cost
+  var i: Size = small_start, j: Size = large_start, due = small_start - 2 * gallop_cost
   while i < small.size and j < large.size {
     invariant if is_valid {
-      identical(made + scanned(small[i..], large[j..], small_key, large_key, before, make), wanted)
+      identical(made + scanned(small, large, i, j, small_key, large_key, before, make), wanted)
+    }
+
+    invariant if is_valid and i < small.size {
+      belongs_within(large, j, large.size, small_key(small[i]), large_key, before)
     }
 
     decreases small.size + large.size - i - j
@@ -126,19 +169,19 @@ fn leapfrog<A, B, K, R>(
     if before(a, b) {
       next = catch_up(small, i + 1, item => before(small_key(item), b))
       proof if is_valid {
-        skip_left(small[i..], large[j..], next - i, small_key, large_key, before)
+        skip_left(small, large, i, j, next, small_key, large_key, before)
       }
 
       i = next
     } else if before(b, a) {
       next = catch_up(large, j + 1, item => before(large_key(item), a))
       proof if is_valid {
-        skip_right(small[i..], large[j..], next - j, small_key, large_key, before)
+        skip_right(small, large, i, j, next, small_key, large_key, before)
       }
 
       j = next
     } else {
-      made.push(make(small[i], large[j]))
+      made.push(make(small[i], large[j], i, j))
       i += 1
       j += 1
       continue
@@ -146,11 +189,11 @@ fn leapfrog<A, B, K, R>(
 
     due = max(due, i - blocks.block_size) + gallop_cost
     if due > i and blocks.has_block(small[i..], large[j..], small_key, large_key, before) {
-      (longer, small_used, large_used) =
-        blocks.match_blocks(small[i..], large[j..], made, small_key, large_key, before, make)
+      (longer, small_end, large_end) =
+        blocks.match_blocks(small, large, i, j, made, small_key, large_key, before, make)
       made = longer
-      i += small_used
-      j += large_used
+      i = small_end
+      j = large_end
       due = i - 2 * gallop_cost
     }
   }
@@ -167,10 +210,10 @@ fn search_in_groups<A, B, K, R>(
   small_key: fn(A) -> read K,
   large_key: fn(B) -> read K,
   before: fn(K, K) -> Bool,
-  make: fn(A, B) -> R,
+  make: fn(A, B, Int, Int) -> R,
 ) -> List<R> {
   spec is_valid = both_ascend(small, large, small_key, large_key, before)
-  spec wanted = scanned(small, large, small_key, large_key, before, make)
+  spec wanted = scanned(small, large, 0, 0, small_key, large_key, before, make)
 
   claim if is_valid { identical(result, wanted) }
 
@@ -178,7 +221,7 @@ fn search_in_groups<A, B, K, R>(
   while done < small.size and start < large.size {
     invariant done <= small.size and start <= large.size
     invariant if is_valid {
-      identical(made + scanned(small[done..], large, small_key, large_key, before, make), wanted)
+      identical(made + scanned(small, large, done, 0, small_key, large_key, before, make), wanted)
     }
 
     invariant if is_valid and done < small.size {
@@ -227,18 +270,18 @@ fn search_in_groups<A, B, K, R>(
     for k, item in group {
       invariant if is_valid {
         identical(
-          made + scanned(small[done + k..], large, small_key, large_key, before, make),
+          made + scanned(small, large, done + k, 0, small_key, large_key, before, make),
           wanted,
         )
       }
 
       at = positions[k]
       proof if is_valid {
-        take_first(small[done + k..], large, at, small_key, large_key, before)
+        take_first(small, large, done + k, at, small_key, large_key, before)
       }
 
       if at < large.size and not before(small_key(item), large_key(large[at])) {
-        made.push(make(item, large[at]))
+        made.push(make(item, large[at], done + k, at))
       }
     }
 
@@ -247,7 +290,7 @@ fn search_in_groups<A, B, K, R>(
   }
 
   proof if is_valid {
-    skip_right(small[done..], large, start, small_key, large_key, before)
+    skip_right(small, large, done, 0, start, small_key, large_key, before)
   }
 
   made

@@ -1,25 +1,31 @@
 // The plain scan that an intersection is proved to agree with, and lemmas for proving that. None
 // of this is compiled.
-import ./order { ascends, belongs_within, both_ascend, is_order, ties }
+import ./order { belongs_within, both_ascend, is_order, ties }
 
-// Walks both lists one item at a time, and lists the pairs whose keys tie.
+// Walks both lists one item at a time, from `i` and `j` on, and lists the pairs of positions whose
+// keys tie.
 pub spec fn scan<A, B, K>(
   left: [A],
   right: [B],
+  i: Int,
+  j: Int,
   left_key: fn(A) -> read K,
   right_key: fn(B) -> read K,
   before: fn(K, K) -> Bool,
-) -> [(A, B)] {
-  decreases left.size + right.size
+) -> [(Int, Int)] {
+  decreases left.size + right.size - i - j
+  claim every pair in result {
+    max(0, i) <= pair.0 < left.size and max(0, j) <= pair.1 < right.size
+  }
 
-  if left.size == 0 or right.size == 0 {
+  if not (0 <= i < left.size and 0 <= j < right.size) {
     []
-  } else if before(left_key(left[0]), right_key(right[0])) {
-    scan(left[1..], right, left_key, right_key, before)
-  } else if before(right_key(right[0]), left_key(left[0])) {
-    scan(left, right[1..], left_key, right_key, before)
+  } else if before(left_key(left[i]), right_key(right[j])) {
+    scan(left, right, i + 1, j, left_key, right_key, before)
+  } else if before(right_key(right[j]), left_key(left[i])) {
+    scan(left, right, i, j + 1, left_key, right_key, before)
   } else {
-    [(left[0], right[0])] + scan(left[1..], right[1..], left_key, right_key, before)
+    [(i, j)] + scan(left, right, i + 1, j + 1, left_key, right_key, before)
   }
 }
 
@@ -27,103 +33,123 @@ pub spec fn scan<A, B, K>(
 pub inline spec fn scanned<A, B, K, R>(
   left: [A],
   right: [B],
+  i: Int,
+  j: Int,
   left_key: fn(A) -> read K,
   right_key: fn(B) -> read K,
   before: fn(K, K) -> Bool,
-  make: fn(A, B) -> R,
+  make: fn(A, B, Int, Int) -> R,
 ) -> [R] {
-  scan(left, right, left_key, right_key, before).map(pair => make(pair.0, pair.1))
+  scan(left, right, i, j, left_key, right_key, before)
+    .map(pair => { make(left[pair.0], right[pair.1], pair.0, pair.1) })
 }
 
-// Items that are behind the other side's first can be skipped all at once.
+// Items that are behind the other side's next can be skipped all at once.
 pub proof fn skip_left<A, B, K>(
   left: [A],
   right: [B],
-  count: Int,
+  i: Int,
+  j: Int,
+  next: Int,
   left_key: fn(A) -> read K,
   right_key: fn(B) -> read K,
   before: fn(K, K) -> Bool,
 ) {
-  require 0 <= count <= left.size, right.size > 0
-  require every i in 0..count { before(left_key(left[i]), right_key(right[0])) }
-  decreases count
+  require 0 <= i <= next <= left.size, 0 <= j < right.size
+  require every n in i..next { before(left_key(left[n]), right_key(right[j])) }
+  decreases next - i
   claim identical(
-    scan(left, right, left_key, right_key, before),
-    scan(left[count..], right, left_key, right_key, before),
+    scan(left, right, i, j, left_key, right_key, before),
+    scan(left, right, next, j, left_key, right_key, before),
   )
 
-  if count > 0 {
-    skip_left(left[1..], right, count - 1, left_key, right_key, before)
+  if i < next {
+    skip_left(left, right, i + 1, j, next, left_key, right_key, before)
   }
 }
 
 pub proof fn skip_right<A, B, K>(
   left: [A],
   right: [B],
-  count: Int,
+  i: Int,
+  j: Int,
+  next: Int,
   left_key: fn(A) -> read K,
   right_key: fn(B) -> read K,
   before: fn(K, K) -> Bool,
 ) {
-  require is_order(before), 0 <= count <= right.size
-  require left.size == 0 or every j in 0..count { before(right_key(right[j]), left_key(left[0])) }
-  decreases count
+  require is_order(before), 0 <= i <= left.size, 0 <= j <= next <= right.size
+  require i == left.size or every n in j..next { before(right_key(right[n]), left_key(left[i])) }
+  decreases next - j
   claim identical(
-    scan(left, right, left_key, right_key, before),
-    scan(left, right[count..], left_key, right_key, before),
+    scan(left, right, i, j, left_key, right_key, before),
+    scan(left, right, i, next, left_key, right_key, before),
   )
 
-  if count > 0 {
-    skip_right(left, right[1..], count - 1, left_key, right_key, before)
+  if j < next {
+    skip_right(left, right, i, j + 1, next, left_key, right_key, before)
   }
 }
 
-// Once it's known where the first key of `left` belongs in `right`, that key can be dealt with
+// Once it's known where the next key of `left` belongs in `right`, that key can be dealt with
 // alone.
 pub proof fn take_first<A, B, K>(
   left: [A],
   right: [B],
+  i: Int,
   at: Int,
   left_key: fn(A) -> read K,
   right_key: fn(B) -> read K,
   before: fn(K, K) -> Bool,
 ) {
-  require is_order(before), ascends(left, left_key, before), ascends(right, right_key, before)
-  require left.size > 0, 0 <= at <= right.size
-  require at == 0 or before(right_key(right[at - 1]), left_key(left[0]))
-  require at == right.size or not before(right_key(right[at]), left_key(left[0]))
+  require both_ascend(left, right, left_key, right_key, before)
+  require 0 <= i < left.size, 0 <= at <= right.size
+  require at == 0 or before(right_key(right[at - 1]), left_key(left[i]))
+  require at == right.size or not before(right_key(right[at]), left_key(left[i]))
 
-  spec rest = scan(left[1..], right, left_key, right_key, before)
-  spec is_found = at < right.size and not before(left_key(left[0]), right_key(right[at]))
+  spec rest = scan(left, right, i + 1, 0, left_key, right_key, before)
+  spec is_found = at < right.size and not before(left_key(left[i]), right_key(right[at]))
   claim identical(
-    scan(left, right, left_key, right_key, before),
-    if is_found { [(left[0], right[at])] + rest } else { rest },
+    scan(left, right, i, 0, left_key, right_key, before),
+    if is_found { [(i, at)] + rest } else { rest },
   )
+
+  skip_right(left, right, i, 0, at, left_key, right_key, before)
+  skip_right(left, right, i + 1, 0, if is_found { at + 1 } else { at }, left_key, right_key, before)
 }
 
 // Both sides can be cut just ahead of one key, and the two parts scanned separately.
 pub proof fn split_at<A, B, K>(
   left: [A],
   right: [B],
+  i: Int,
+  j: Int,
   cut: Int,
   right_cut: Int,
   left_key: fn(A) -> read K,
   right_key: fn(B) -> read K,
   before: fn(K, K) -> Bool,
 ) {
-  require both_ascend(left, right, left_key, right_key, before), 0 <= cut < left.size
+  require both_ascend(left, right, left_key, right_key, before)
+  require 0 <= i <= cut < left.size, 0 <= j <= right_cut
   require belongs_within(right, right_cut, right_cut, left_key(left[cut]), right_key, before)
-  decreases cut + right_cut
+  decreases cut + right_cut - i - j
   claim identical(
-    scan(left, right, left_key, right_key, before),
-    scan(left[..cut], right[..right_cut], left_key, right_key, before)
-      + scan(left[cut..], right[right_cut..], left_key, right_key, before),
+    scan(left, right, i, j, left_key, right_key, before),
+    scan(left[..cut], right[..right_cut], i, j, left_key, right_key, before)
+      + scan(left, right, cut, right_cut, left_key, right_key, before),
   )
 
-  if cut > 0 and right_cut > 0 {
-    split_at(left[1..], right, cut - 1, right_cut, left_key, right_key, before)
-    split_at(left, right[1..], cut, right_cut - 1, left_key, right_key, before)
-    split_at(left[1..], right[1..], cut - 1, right_cut - 1, left_key, right_key, before)
+  if i < cut {
+    split_at(left, right, i + 1, j, cut, right_cut, left_key, right_key, before)
+  }
+
+  if j < right_cut {
+    split_at(left, right, i, j + 1, cut, right_cut, left_key, right_key, before)
+  }
+
+  if i < cut and j < right_cut {
+    split_at(left, right, i + 1, j + 1, cut, right_cut, left_key, right_key, before)
   }
 }
 
@@ -131,21 +157,23 @@ pub proof fn split_at<A, B, K>(
 pub proof fn swap_sides<A, B, K>(
   left: [A],
   right: [B],
+  i: Int,
+  j: Int,
   left_key: fn(A) -> read K,
   right_key: fn(B) -> read K,
   before: fn(K, K) -> Bool,
 ) {
-  require is_order(before)
-  decreases left.size + right.size
+  require is_order(before), 0 <= i <= left.size, 0 <= j <= right.size
+  decreases left.size + right.size - i - j
   claim identical(
-    scan(left, right, left_key, right_key, before),
-    scan(right, left, right_key, left_key, before).map(pair => (pair.1, pair.0)),
+    scan(left, right, i, j, left_key, right_key, before),
+    scan(right, left, j, i, right_key, left_key, before).map(pair => (pair.1, pair.0)),
   )
 
-  if left.size > 0 and right.size > 0 {
-    swap_sides(left[1..], right, left_key, right_key, before)
-    swap_sides(left, right[1..], left_key, right_key, before)
-    swap_sides(left[1..], right[1..], left_key, right_key, before)
+  if i < left.size and j < right.size {
+    swap_sides(left, right, i + 1, j, left_key, right_key, before)
+    swap_sides(left, right, i, j + 1, left_key, right_key, before)
+    swap_sides(left, right, i + 1, j + 1, left_key, right_key, before)
   }
 }
 
@@ -153,36 +181,34 @@ pub proof fn swap_sides<A, B, K>(
 pub proof fn finds_common_keys<A, B, K>(
   left: [A],
   right: [B],
+  i: Int,
+  j: Int,
   left_key: fn(A) -> read K,
   right_key: fn(B) -> read K,
   before: fn(K, K) -> Bool,
 ) {
-  require is_order(before), ascends(left, left_key, before), ascends(right, right_key, before)
-  decreases left.size + right.size
+  require both_ascend(left, right, left_key, right_key, before)
+  require 0 <= i <= left.size, 0 <= j <= right.size
+  require i == left.size or j == 0 or before(right_key(right[j - 1]), left_key(left[i]))
+  decreases left.size + right.size - i - j
 
-  spec pairs = scan(left, right, left_key, right_key, before)
+  spec pairs = scan(left, right, i, j, left_key, right_key, before)
   claim identical(
-    pairs.map(pair => pair.0),
-    left.filter(a => right.any(b => ties(left_key(a), right_key(b), before))),
+    pairs.map(pair => left[pair.0]),
+    left[i..].filter(a => right.any(b => ties(left_key(a), right_key(b), before))),
   )
   claim every pair in pairs {
-    ties(left_key(pair.0), right_key(pair.1), before)
-      and (any a in left { identical(a, pair.0) })
-      and any b in right { identical(b, pair.1) }
+    ties(left_key(left[pair.0]), right_key(right[pair.1]), before)
   }
 
-  if left.size > 0 and right.size > 0 {
-    if before(left_key(left[0]), right_key(right[0])) {
-      finds_common_keys(left[1..], right, left_key, right_key, before)
-      prove not right.any(b => ties(left_key(left[0]), right_key(b), before))
+  if i < left.size {
+    if j == right.size or before(left_key(left[i]), right_key(right[j])) {
+      finds_common_keys(left, right, i + 1, j, left_key, right_key, before)
+      prove not right.any(b => ties(left_key(left[i]), right_key(b), before))
+    } else if before(right_key(right[j]), left_key(left[i])) {
+      finds_common_keys(left, right, i, j + 1, left_key, right_key, before)
     } else {
-      spec rest = if before(right_key(right[0]), left_key(left[0])) { left } else { left[1..] }
-      finds_common_keys(rest, right[1..], left_key, right_key, before)
-      filter_same(
-        rest,
-        a => right.any(b => ties(left_key(a), right_key(b), before)),
-        a => right[1..].any(b => ties(left_key(a), right_key(b), before)),
-      )
+      finds_common_keys(left, right, i + 1, j + 1, left_key, right_key, before)
     }
   }
 }
