@@ -301,6 +301,19 @@ pub fn FlatMap.restricted_to<K: Copy, V: Copy>(
   FlatMap { entries: @map_common_with_set(set, before, (entry, _) => entry) }
 }
 
+// Returns a copy of the entries whose keys aren't in a set. It costs what `intersection` does, and
+// the copying.
+pub fn FlatMap.difference<K: Copy, V: Copy>(
+  self,
+  set: FlatSet<K>,
+  before: fn(K, K) -> Bool,
+) -> FlatMap<K, V> {
+  from self
+
+  common = intersect.common_positions(@entries, set.keys, entry => entry.key, key => key, before)
+  FlatMap { entries: copy_except(@entries, common) }
+}
+
 // Calls `make` with both maps' entries for each key that they have in common, in ascending order,
 // and returns what it made. It costs what `intersection` does, and copies nothing itself.
 pub fn FlatMap.map_common<K, V, W, R>(

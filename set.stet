@@ -212,6 +212,19 @@ pub fn FlatSet.intersection<K: Copy>(
   FlatSet { keys: @map_common(other, before, (mine, _) => mine) }
 }
 
+// Returns a copy of the keys that aren't in the other set. It costs what `intersection` does, and
+// the copying.
+pub fn FlatSet.difference<K: Copy>(
+  self,
+  other: FlatSet<K>,
+  before: fn(K, K) -> Bool,
+) -> FlatSet<K> {
+  from self
+
+  common = intersect.common_positions(@keys, other.keys, key => key, key => key, before)
+  FlatSet { keys: copy_except(@keys, common) }
+}
+
 // Calls `make` with both sets' versions of each key that they have in common, in ascending order,
 // and returns what it made. It costs what `intersection` does, and copies nothing itself.
 pub fn FlatSet.map_common<K, R>(

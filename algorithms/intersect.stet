@@ -5,6 +5,7 @@ must not panic
 
 import ./blocks
 import ./order { belongs_within, both_ascend, ties }
+import ./positions { are_positions }
 import ./scan {
   finds_common_keys, scanned, skip_left, skip_right, split_at, swap_sides, take_first,
 }
@@ -56,6 +57,29 @@ pub fn map_common<A, B, K, R>(
   }
 
   map_matches(left, right, left_key, right_key, before, (a, b, _, _) => make(a, b))
+}
+
+// Returns the positions in `left` of the keys that `right` has too.
+pub fn common_positions<A, B, K>(
+  left: [A],
+  right: [B],
+  left_key: fn(A) -> read K,
+  right_key: fn(B) -> read K,
+  before: fn(K, K) -> Bool,
+) -> List<Int> {
+  claim are_positions(result, left.size)
+  claim terminates
+
+  positions = map_matches(left, right, left_key, right_key, before, (_, _, i, _) => i)
+
+  // A wrong comparison can match an item twice, or out of order, which mustn't cause a panic later.
+  var last = -1
+  for at in positions {
+    if not last < at < left.size { return [] }
+    last = at
+  }
+
+  positions
 }
 
 // Like `map_common`, but `make` is also given the two items' positions.

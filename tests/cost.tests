@@ -64,7 +64,7 @@ test "a correction doesn't move the entries to a new array" {
   expect sim.bytes_allocated(() => map.insert_batch(batch, ascending)) <= 256
 }
 
-// Returns the most that any kind of intersection takes, with the operands in either order.
+// Returns the most that any intersection or difference takes, with the operands in either order.
 fn intersection_cost(one: FlatSet<Int>, other: FlatSet<Int>) -> Int {
   max(cost_in_order(one, other), cost_in_order(other, one))
 }
@@ -76,7 +76,11 @@ fn cost_in_order(first: FlatSet<Int>, second: FlatSet<Int>) -> Int {
   _ = first.intersection(second, (a, b) => sets.before(a, b))
   _ = first_map.intersection(second_map, (a, b) => maps.before(a, b), (x, y) => x + y)
   _ = first_map.restricted_to(second, (a, b) => mixed.before(a, b))
-  max(sets.calls, max(maps.calls, mixed.calls))
+
+  var set_minus = Counter {}, map_minus = Counter {}
+  _ = first.difference(second, (a, b) => set_minus.before(a, b))
+  _ = first_map.difference(second, (a, b) => map_minus.before(a, b))
+  max(max(sets.calls, max(maps.calls, mixed.calls)), max(set_minus.calls, map_minus.calls))
 }
 
 type Layout =
@@ -140,4 +144,12 @@ test "long runs are still skipped after a long mixed stretch" {
   small.insert_batch(multiples(run, 1, start: small_start).keys + [3_000_000], ascending)
   large.insert_batch(multiples(8 * run, 1, start: large_start).keys + [3_000_000], ascending)
   expect intersection_cost(small, large) <= 7 * (mixed + 512)
+}
+
+test "a difference of two keys and 10 million takes under 200 comparisons, either way round" {
+  (small, large) = (FlatSet<Int>.of([5, 20_000_000], ascending), multiples(10_000_000, 1))
+  var one = Counter {}, other = Counter {}
+  expect small.difference(large, (a, b) => one.before(a, b)).keys == [20_000_000]
+  expect large.difference(small, (a, b) => other.before(a, b)).size() == 9_999_999
+  expect one.calls < 200 and other.calls < 200
 }

@@ -7,6 +7,10 @@ fn expect_same_as_scan(a: FlatSet<Int>, b: FlatSet<Int>) {
   scanned = a.keys.filter(key => members.has(key))
   expect a.intersection(b, ascending).keys == scanned
   expect b.intersection(a, ascending).keys == scanned
+
+  common = Set.of(scanned)
+  expect a.difference(b, ascending).keys == a.keys.filter(key => not common.has(key))
+  expect b.difference(a, ascending).keys == b.keys.filter(key => not common.has(key))
 }
 
 test "every two small sets intersect as a scan says" {

@@ -1,4 +1,4 @@
-// The intersections whose work test/intersection_work.sh measures.
+// The intersections and differences whose work test/intersection_work.sh measures.
 import flatsorted { Entry, FlatMap, FlatSet }
 import ./model { ascending }
 
@@ -10,6 +10,14 @@ const large_size = 400_000
 fn run(step: Int, count: Int, is_intersected: Bool) -> Int {
   (large, small) = (multiples(2, large_size), multiples(step, count))
   if is_intersected { intersect(large, small) + intersect(small, large) } else { 0 }
+}
+
+// The same for the smaller side minus the larger, as a set and as a map.
+fn run_differences(step: Int, count: Int, is_subtracted: Bool) -> Int {
+  (large, small) = (multiples(2, large_size), multiples(step, count))
+  if not is_subtracted { return 0 }
+  small.set.difference(large.set, ascending).size()
+    + small.map.difference(large.set, ascending).size()
 }
 
 type Side { set: FlatSet<Int>, map: FlatMap<Int, Int> }
@@ -29,3 +37,7 @@ fn intersect(first: Side, second: Side) -> Int {
 }
 
 test "each way finds the even multiples" { expect run(3, 10, is_intersected: true) == 6 * 5 }
+
+test "each difference has the odd multiples" {
+  expect run_differences(3, 9, is_subtracted: true) == 2 * 4
+}

@@ -59,6 +59,15 @@ test "an intersection leaves memory in proportion to the keys that it found" {
   expect_little_spare_room(8 * common, 8 * size, () => first.intersection(second, ascending))
 }
 
+test "a difference leaves memory in proportion to the keys that it has" {
+  (first, second) = (set_below(1000), set_below(each(0, 5, 600, 995, 1000)))
+  expect_little_spare_room(
+    8 * (1000 - second.size()),
+    8000,
+    () => first.difference(second, ascending),
+  )
+}
+
 // The ways to take out the keys from `low` up to `high`.
 type Kind = range | range_inclusive
 

@@ -17,4 +17,5 @@ test "a comparison that answers at random loses no values, and every call return
   set = FlatSet.of(second, (_, _) => rng.below(2) == 0)
   expect map.range(3, 200, (_, _) => rng.below(2) == 0).size <= map.size()
   expect map.restricted_to(set, (_, _) => rng.below(2) == 0).size() <= min(map.size(), set.size())
+  expect map.difference(set, (_, _) => rng.below(2) == 0).size() <= map.size()
 }

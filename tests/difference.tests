@@ -1,0 +1,48 @@
+// intersection.tests also takes the differences of the sets that it compares with a scan.
+import flatsorted { Entry, FlatMap, FlatSet }
+import ./model { Key, ascending, by_rank }
+
+test "a map minus a set has the other entries, and changes neither" {
+  readings = [(6, "a"), (9, "b"), (12, "c"), (15, "d")]
+  entries = readings.map(((key, value)) => Entry<Int, Text> { key, value })
+  (log, set) = (FlatMap.of(entries, ascending), FlatSet<Int>.of([9, 10, 15], ascending))
+  expect log.difference(set, ascending).entries
+    == [Entry { key: 6, value: "a" }, Entry { key: 12, value: "c" }]
+  expect log.entries == entries and set.keys == [9, 10, 15]
+}
+
+test "a set minus itself is empty, and minus an empty set is the same" (keys: List<Key>) {
+  set = FlatSet.of(keys, by_rank)
+  expect set.difference(set, by_rank).is_empty()
+  expect set.difference(FlatSet.new(), by_rank) == set
+}
+
+fn ignoring_case(a: Text, b: Text) -> Bool { a.lower_ascii() < b.lower_ascii() }
+
+test "the comparison decides which keys are the same" {
+  first = FlatSet<Text>.of(["Fog", "rain", "Wind"], ignoring_case)
+  second = FlatSet<Text>.of(["RAIN", "sun"], ignoring_case)
+  expect first.difference(second, ignoring_case).keys == ["Fog", "Wind"]
+  expect second.difference(first, ignoring_case).keys == ["sun"]
+}
+
+test "a difference has just what an intersection leaves out" (
+  entries: List<Entry<Key, Text>>,
+  keys: List<Key>,
+) {
+  (map, set) = (FlatMap.of(entries, by_rank), FlatSet.of(keys, by_rank))
+  common = map.restricted_to(set, by_rank).entries
+  expect map.difference(set, by_rank).entries == map.entries.filter(entry => not common.has(entry))
+}
+
+fn alphabetical(a: Str, b: Str) -> Bool { a < b }
+
+fn without_articles(words: FlatSet<Str>) -> FlatSet<Str> {
+  articles: Text = "a an the"
+  words.difference(FlatSet.of(articles.words().list(), alphabetical), alphabetical)
+}
+
+test "a difference of borrowed keys can outlive its second side" {
+  words = FlatSet.of("the cat sat".words().list(), alphabetical)
+  expect without_articles(words).keys.join(" ") == "cat sat"
+}
