@@ -254,6 +254,15 @@ fn FlatMap.remove_between(edit self, start: Size, end: Size) -> FlatMap<K, V> {
   FlatMap { entries: extract.take_between(edit @entries, edit @room, start, end) }
 }
 
+// Takes out the entries that `test` accepts, and hands them back. It's asked exactly once about
+// each, in ascending order.
+pub fn FlatMap.remove_where(edit self, test: fn(K, V) -> Bool) -> ignorable FlatMap<K, V> {
+  from self
+
+  accepted = positions_where(@entries, entry => test(entry.key, entry.value))
+  FlatMap { entries: extract.take_at(edit @entries, edit @room, accepted) }
+}
+
 // Returns the keys that are in both maps, copied from this one, each with what `combine` makes of
 // its two values. The cost is at most linear in the smaller map and logarithmic in the larger,
 // whichever that is.

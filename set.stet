@@ -195,6 +195,15 @@ fn FlatSet.remove_between(edit self, start: Size, end: Size) -> FlatSet<K> {
   FlatSet { keys: extract.take_between(edit @keys, edit @room, start, end) }
 }
 
+// Takes out the keys that `test` accepts, and hands them back. It's asked exactly once about each,
+// in ascending order.
+pub fn FlatSet.remove_where(edit self, test: fn(K) -> Bool) -> ignorable FlatSet<K> {
+  from self
+
+  accepted = positions_where(@keys, test)
+  FlatSet { keys: extract.take_at(edit @keys, edit @room, accepted) }
+}
+
 // Returns the keys that are in both sets, copied from this one. The cost is at most linear in the
 // smaller set and logarithmic in the larger, whichever that is.
 pub fn FlatSet.intersection<K: Copy>(

@@ -9,6 +9,18 @@ pub inline spec fn are_positions(positions: [Int], size: Int) -> Bool {
   }
 }
 
+// Asks `test` once about each item, in order, and returns the positions of those that it accepts.
+pub fn positions_where<T>(items: [T], test: fn(T) -> Bool) -> List<Int> {
+  claim are_positions(result, items.size)
+
+  var positions = List<Int>()
+  for at, item in items {
+    if test(item) { positions.push(at) }
+  }
+
+  positions
+}
+
 // Copies all the other items.
 pub fn copy_except<T: Copy>(items: [T], positions: [Int]) -> List<T> {
   proved require are_positions(positions, items.size)

@@ -37,3 +37,20 @@ test "`make` is called once for each common key, in ascending order" (seed: u64)
 
   expect calls == plain.common(first.keys, second.keys) and made == calls
 }
+
+test "a removal's test is asked once about each key, in ascending order, and each answer counts" (
+  seed: u64,
+) {
+  var rng = random.new(seed), answers = List<(Int, Bool)>()
+  var set = FlatSet.of(any_keys(edit rng), ascending)
+  (keys, odds) = (set.keys, rng.below(101))
+  taken = set.remove_where(key => {
+    answer = rng.below(100) < odds
+    answers.push((key, answer))
+    answer
+  })
+
+  expect answers.map(answer => answer.0) == keys
+  expect taken.keys == answers.filter(answer => answer.1).map(answer => answer.0)
+  expect set.keys == answers.filter(answer => not answer.1).map(answer => answer.0)
+}

@@ -45,7 +45,12 @@ pub fn Model.insert_joined(edit self, key: Key, value: Str) {
 
 pub fn Model.remove(edit self, key: Key) { @unsorted.retain(entry => entry.key.rank != key.rank) }
 
-pub type Removal = range(Key, Key) | range_inclusive(Key, Key) | before(Key) | from(Key)
+pub type Removal =
+  | range(Key, Key)
+  | range_inclusive(Key, Key)
+  | before(Key)
+  | from(Key)
+  | by_test(u32)
 
 pub fn Removal.asks_for(self, key: Key) -> Bool {
   match self {
@@ -53,6 +58,7 @@ pub fn Removal.asks_for(self, key: Key) -> Bool {
     :range_inclusive(low, high) => low.rank <= key.rank <= high.rank
     :before(high) => key.rank < high.rank
     :from(low) => low.rank <= key.rank
+    :by_test(ranks) => (ranks >> key.rank) & 1 == 1
   }
 }
 

@@ -65,6 +65,60 @@ test "a removal takes out what the range shows, for every small set" {
   }
 }
 
+fn faulty_readings() -> FlatMap<Int, Int> {
+  readings = [(1, 5), (2, -999), (3, 7), (4, -999)]
+  FlatMap.of(readings.map(((key, value)) => Entry { key, value }), ascending)
+}
+
+fn pairs(map: FlatMap<Int, Int>) -> List<(Int, Int)> {
+  map.entries.map(entry => (entry.key, entry.value))
+}
+
+test "a test sees each key and value" {
+  var map = faulty_readings(), asked = List<Int>()
+  taken = map.remove_where((key, value) => {
+    asked.push(key)
+    value == -999
+  })
+
+  expect asked == [1, 2, 3, 4]
+  expect pairs(taken) == [(2, -999), (4, -999)] and pairs(map) == [(1, 5), (3, 7)]
+}
+
+test "any of nine keys can be taken out" {
+  all = FlatSet.of(keys_of_bits(511), ascending)
+  for bits in 0..512 {
+    (taken, left) = (keys_of_bits(bits), keys_of_bits(511 - bits))
+    var tested = copy all
+    expect tested.remove_where(key => taken.has(key)).keys == taken
+    expect tested.keys == left
+  }
+}
+
+unique type Ticket { number: Int }
+
+fn by_number(a: Ticket, b: Ticket) -> Bool { a.number < b.number }
+
+fn tickets() -> FlatMap<Ticket, Ticket> {
+  entries = faulty_readings().entries.map(entry => {
+    Entry { key: Ticket { number: entry.key }, value: Ticket { number: entry.value } }
+  })
+
+  FlatMap.of(entries, by_number)
+}
+
+fn numbers(map: FlatMap<Ticket, Ticket>) -> List<(Int, Int)> {
+  map.entries.map(entry => (entry.key.number, entry.value.number))
+}
+
+test "keys and values needn't be copyable" {
+  var tested = tickets(), cut = tickets()
+  expect numbers(tested.remove_where((_, value) => value.number == -999)) == [(2, -999), (4, -999)]
+  expect numbers(tested) == [(1, 5), (3, 7)]
+  expect numbers(cut.remove_before(Ticket { number: 3 }, by_number)) == [(1, 5), (2, -999)]
+  expect numbers(cut) == [(3, 7), (4, -999)]
+}
+
 fn alphabetical(a: Str, b: Str) -> Bool { a < b }
 
 // The results outlive both the ends that were passed and the set that they came from.
@@ -76,9 +130,10 @@ fn cut_up(text: Str) -> List<FlatSet<Str>> {
     set.remove_range(ends[..1], ends[1..2], alphabetical),
     set.remove_range_inclusive(ends[..1], ends[1..2], alphabetical),
     set.remove_from(ends[2..], alphabetical),
+    set.remove_where(key => key < ends[2..]),
   ]
 }
 
 test "borrowed keys that are handed back only borrow their own text" {
-  expect cut_up("f e d c b a").map(set => set.keys.join(" ")) == ["a", "b", "c", "f"]
+  expect cut_up("f e d c b a").map(set => set.keys.join(" ")) == ["a", "b", "c", "f", "d e"]
 }
