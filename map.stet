@@ -254,6 +254,19 @@ fn FlatMap.remove_between(edit self, start: Size, end: Size) -> FlatMap<K, V> {
   FlatMap { entries: extract.take_between(edit @entries, edit @room, start, end) }
 }
 
+// Leaves what calling `remove` on each key would, and hands back the entries that it took out. It
+// costs a sort of the batch, an intersection, and one pass to close the gaps.
+pub fn FlatMap.remove_batch(
+  edit self,
+  batch: [K],
+  before: fn(K, K) -> Bool,
+) -> ignorable FlatMap<K, V> {
+  from self
+
+  found = find_batch(@entries, batch, entry => entry.key, before)
+  FlatMap { entries: extract.take_at(edit @entries, edit @room, found) }
+}
+
 // Takes out the entries that `test` accepts, and hands them back. It's asked exactly once about
 // each, in ascending order.
 pub fn FlatMap.remove_where(edit self, test: fn(K, V) -> Bool) -> ignorable FlatMap<K, V> {

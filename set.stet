@@ -195,6 +195,19 @@ fn FlatSet.remove_between(edit self, start: Size, end: Size) -> FlatSet<K> {
   FlatSet { keys: extract.take_between(edit @keys, edit @room, start, end) }
 }
 
+// Leaves what calling `remove` on each key would, and hands back the stored keys that it took out.
+// It costs a sort of the batch, an intersection, and one pass to close the gaps.
+pub fn FlatSet.remove_batch(
+  edit self,
+  batch: [K],
+  before: fn(K, K) -> Bool,
+) -> ignorable FlatSet<K> {
+  from self
+
+  found = find_batch(@keys, batch, key => key, before)
+  FlatSet { keys: extract.take_at(edit @keys, edit @room, found) }
+}
+
 // Takes out the keys that `test` accepts, and hands them back. It's asked exactly once about each,
 // in ascending order.
 pub fn FlatSet.remove_where(edit self, test: fn(K) -> Bool) -> ignorable FlatSet<K> {
@@ -243,4 +256,19 @@ pub fn FlatSet.map_common<K, R>(
   make: fn(K, K) -> R,
 ) -> List<R> {
   intersect.map_common(@keys, other.keys, key => key, key => key, before, make)
+}
+
+// Returns the positions of the items whose keys are in a batch. The keys are only borrowed, as
+// `remove` borrows its key, so they needn't be copyable or live as long as the stored ones.
+fn find_batch<T, K>(
+  items: [T],
+  batch: [K],
+  key_of: fn(T) -> read K,
+  before: fn(K, K) -> Bool,
+) -> List<Int> {
+  claim are_positions(result, items.size)
+
+  borrowed = List<read K>.filled_by(batch.size, i => batch[i])
+  set = FlatSet<read K>.of(borrowed, (a, b) => before(a, b))
+  intersect.common_positions(items, set.keys, key_of, key => key, before)
 }

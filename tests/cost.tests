@@ -153,3 +153,43 @@ test "a difference of two keys and 10 million takes under 200 comparisons, eithe
   expect large.difference(small, (a, b) => other.before(a, b)).size() == 9_999_999
   expect one.calls < 200 and other.calls < 200
 }
+
+test "removing a batch takes its sort, a look for repeats, and an intersection" {
+  var rng = random.new(1), set = multiples(each(0, 10, 100_000), 2)
+  batch = List.filled_by(each(1, 10, 5000), _ => rng.below(200_000))
+  var sorting = Counter {}, intersecting = Counter {}, sorted = copy batch
+  sorted.sort_with((a, b) => sorting.before(a, b))
+  _ = set.intersection(FlatSet.of(batch, ascending), (a, b) => intersecting.before(a, b))
+
+  var map = FlatMap.of(entries_of(set.keys), ascending), counters = [Counter {}; 2]
+  set.remove_batch(batch, (a, b) => counters[0].before(a, b))
+  map.remove_batch(batch, (a, b) => counters[1].before(a, b))
+  expect counters.all(
+    counter => counter.calls <= sorting.calls + 2 * batch.size + intersecting.calls
+  )
+}
+
+test "a day's readings, and then a batch, come out of 10 million" {
+  var map = FlatMap.of(entries_of(multiples(10_000_000, 1).keys), ascending), counter = Counter {}
+  expect map.remove_before(86_400, (a, b) => counter.before(a, b)).size() == 86_400
+  expect counter.calls < 100 and map.size() == 9_913_600
+
+  var rng = random.new(1), batch = List.filled_by(100_000, i => 100 * i)
+  rng.shuffle(edit batch)
+  expect map.remove_batch(batch, ascending).size() == 99_136
+  expect map.size() == 9_814_464
+}
+
+test "removing a range takes one binary search for each end" {
+  var set = multiples(20_000, 1), map = FlatMap.of(entries_of(set.keys), ascending)
+  var counter = Counter {}
+  set.remove_range(5000, 6000, (a, b) => counter.before(a, b))
+  map.remove_range(5000, 6000, (a, b) => counter.before(a, b))
+  set.remove_range_inclusive(7000, 8000, (a, b) => counter.before(a, b))
+  map.remove_range_inclusive(7000, 8000, (a, b) => counter.before(a, b))
+  set.remove_before(1000, (a, b) => counter.before(a, b))
+  map.remove_before(1000, (a, b) => counter.before(a, b))
+  set.remove_from(19_000, (a, b) => counter.before(a, b))
+  map.remove_from(19_000, (a, b) => counter.before(a, b))
+  expect counter.calls <= 12 * halvings(20_000)
+}

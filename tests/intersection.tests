@@ -9,8 +9,17 @@ fn expect_same_as_scan(a: FlatSet<Int>, b: FlatSet<Int>) {
   expect b.intersection(a, ascending).keys == scanned
 
   common = Set.of(scanned)
-  expect a.difference(b, ascending).keys == a.keys.filter(key => not common.has(key))
-  expect b.difference(a, ascending).keys == b.keys.filter(key => not common.has(key))
+  expect_others(a, b, a.keys.filter(key => not common.has(key)), scanned)
+  expect_others(b, a, b.keys.filter(key => not common.has(key)), scanned)
+}
+
+// A difference and the removal of a batch find their keys as an intersection does.
+fn expect_others(first: FlatSet<Int>, second: FlatSet<Int>, others: [Int], common: [Int]) {
+  expect first.difference(second, ascending).keys == others
+
+  var left = copy first
+  expect left.remove_batch(second.keys, ascending).keys == common
+  expect left.keys == others
 }
 
 test "every two small sets intersect as a scan says" {

@@ -67,6 +67,7 @@ test "a map agrees with the model after every step" (steps: List<Step>) {
           :range_inclusive(low, high) => map.remove_range_inclusive(low, high, by_rank)
           :before(high) => map.remove_before(high, by_rank)
           :from(low) => map.remove_from(low, by_rank)
+          :batch(keys) => map.remove_batch(keys, by_rank)
           :by_test(_) => map.remove_where((key, _) => removal.asks_for(key))
         }
 

@@ -69,12 +69,13 @@ test "a difference leaves memory in proportion to the keys that it has" {
 }
 
 // The ways to take out the keys from `low` up to `high`.
-type Kind = range | range_inclusive | by_test
+type Kind = range | range_inclusive | batch | by_test
 
 fn Kind.cut_set(self, edit set: FlatSet<Int>, low: Int, high: Int) -> ignorable FlatSet<Int> {
   match self {
     :range => set.remove_range(low, high, ascending)
     :range_inclusive => set.remove_range_inclusive(low, high - 1, ascending)
+    :batch => set.remove_batch(List.filled_by(high - low, i => low + i), ascending)
     :by_test => set.remove_where(key => low <= key < high)
   }
 }
@@ -88,6 +89,7 @@ fn Kind.cut_map(
   match self {
     :range => map.remove_range(low, high, ascending)
     :range_inclusive => map.remove_range_inclusive(low, high - 1, ascending)
+    :batch => map.remove_batch(List.filled_by(high - low, i => low + i), ascending)
     :by_test => map.remove_where((key, _) => low <= key < high)
   }
 }

@@ -19,3 +19,34 @@ test "a comparison that answers at random loses no values, and every call return
   expect map.restricted_to(set, (_, _) => rng.below(2) == 0).size() <= min(map.size(), set.size())
   expect map.difference(set, (_, _) => rng.below(2) == 0).size() <= map.size()
 }
+
+test "a removal loses no entry, even if the comparison is sometimes or always wrong" (seed: u64) {
+  var rng = random.new(seed), coin = random.new(seed +% 1)
+  odds = 1 << rng.below(12)
+  entries = List.filled_by(rng.below(1 << rng.below(13)), i => Entry<Int, Int> {
+    key: rng.below(5000),
+    value: i,
+  })
+
+  map = FlatMap.of(entries, (a, b) => unreliable(edit coin, odds, a, b))
+  (low, high) = (rng.below(5000), rng.below(5000))
+  batch = List.filled_by(rng.below(1 << rng.below(12)), _ => rng.below(5000))
+  for kind in 0..5 {
+    var left = copy map
+    taken = match kind {
+      0 => left.remove_range(low, high, (a, b) => unreliable(edit coin, odds, a, b))
+      1 => left.remove_range_inclusive(low, high, (a, b) => unreliable(edit coin, odds, a, b))
+      2 => left.remove_before(high, (a, b) => unreliable(edit coin, odds, a, b))
+      3 => left.remove_from(low, (a, b) => unreliable(edit coin, odds, a, b))
+      else => left.remove_batch(batch, (a, b) => unreliable(edit coin, odds, a, b))
+    }
+
+    expect (left.entries + taken.entries).sorted_by(entry => entry.value)
+      == map.entries.sorted_by(entry => entry.value)
+  }
+}
+
+// Gives the wrong answer one time in `odds`.
+fn unreliable(edit rng: random.Rng, odds: Int, a: Int, b: Int) -> Bool {
+  (a < b) != (rng.below(odds) == 0)
+}

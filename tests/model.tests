@@ -50,6 +50,7 @@ pub type Removal =
   | range_inclusive(Key, Key)
   | before(Key)
   | from(Key)
+  | batch(List<Key>)
   | by_test(u32)
 
 pub fn Removal.asks_for(self, key: Key) -> Bool {
@@ -58,6 +59,7 @@ pub fn Removal.asks_for(self, key: Key) -> Bool {
     :range_inclusive(low, high) => low.rank <= key.rank <= high.rank
     :before(high) => key.rank < high.rank
     :from(low) => low.rank <= key.rank
+    :batch(keys) => keys.any(other => other.rank == key.rank)
     :by_test(ranks) => (ranks >> key.rank) & 1 == 1
   }
 }

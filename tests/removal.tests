@@ -65,6 +65,24 @@ test "a removal takes out what the range shows, for every small set" {
   }
 }
 
+test "a batch's keys may be in any order, repeat or be absent, and can be put back" {
+  expect_of_log((edit log) => log.remove_batch([15, 7, 6, 15], ascending), "6=a 15=d", "9=b 12=c")
+  expect_of_log((edit log) => log.remove_batch([], ascending), "", shown(new_log()))
+
+  var log = new_log()
+  taken = log.remove_batch([15, 7, 6, 15], ascending)
+  log.insert_batch(taken.entries, ascending)
+  expect log == new_log()
+}
+
+fn ignoring_case(a: Text, b: Text) -> Bool { a.lower_ascii() < b.lower_ascii() }
+
+test "the stored keys are handed back, and not the batch's" {
+  var set = FlatSet<Text>.of(["Fog", "rain", "Wind"], ignoring_case)
+  expect set.remove_batch(["WIND", "fog"], ignoring_case).keys == ["Fog", "Wind"]
+  expect set.keys == ["rain"]
+}
+
 fn faulty_readings() -> FlatMap<Int, Int> {
   readings = [(1, 5), (2, -999), (3, 7), (4, -999)]
   FlatMap.of(readings.map(((key, value)) => Entry { key, value }), ascending)
@@ -83,15 +101,20 @@ test "a test sees each key and value" {
 
   expect asked == [1, 2, 3, 4]
   expect pairs(taken) == [(2, -999), (4, -999)] and pairs(map) == [(1, 5), (3, 7)]
+
+  var batched = faulty_readings()
+  expect batched.remove_batch([4, 2], ascending) == taken
+  expect batched == map
 }
 
 test "any of nine keys can be taken out" {
   all = FlatSet.of(keys_of_bits(511), ascending)
   for bits in 0..512 {
     (taken, left) = (keys_of_bits(bits), keys_of_bits(511 - bits))
-    var tested = copy all
+    var tested = copy all, batched = copy all
     expect tested.remove_where(key => taken.has(key)).keys == taken
-    expect tested.keys == left
+    expect batched.remove_batch(taken, ascending).keys == taken
+    expect tested.keys == left and batched.keys == left
   }
 }
 
@@ -112,11 +135,20 @@ fn numbers(map: FlatMap<Ticket, Ticket>) -> List<(Int, Int)> {
 }
 
 test "keys and values needn't be copyable" {
-  var tested = tickets(), cut = tickets()
+  var tested = tickets(), batched = tickets(), cut = tickets()
   expect numbers(tested.remove_where((_, value) => value.number == -999)) == [(2, -999), (4, -999)]
-  expect numbers(tested) == [(1, 5), (3, 7)]
+  expect numbers(batched.remove_batch([Ticket { number: 4 }, Ticket { number: 2 }], by_number))
+    == [(2, -999), (4, -999)]
+  expect numbers(tested) == [(1, 5), (3, 7)] and numbers(batched) == numbers(tested)
   expect numbers(cut.remove_before(Ticket { number: 3 }, by_number)) == [(1, 5), (2, -999)]
   expect numbers(cut) == [(3, 7), (4, -999)]
+}
+
+test "keys that can't be copied are only lent to a batch" {
+  var map = tickets()
+  set = FlatSet.of([4, 2].map(number => Ticket { number }), by_number)
+  expect numbers(map.remove_batch(set.keys, by_number)) == [(2, -999), (4, -999)]
+  expect set.size() == 2
 }
 
 fn alphabetical(a: Str, b: Str) -> Bool { a < b }
@@ -124,16 +156,29 @@ fn alphabetical(a: Str, b: Str) -> Bool { a < b }
 // The results outlive both the ends that were passed and the set that they came from.
 fn cut_up(text: Str) -> List<FlatSet<Str>> {
   var set = FlatSet.of(text.words().list(), alphabetical)
-  ends: Text = "bcf"
+  ends: Text = "bcfe"
   [
     set.remove_before(ends[..1], alphabetical),
     set.remove_range(ends[..1], ends[1..2], alphabetical),
     set.remove_range_inclusive(ends[..1], ends[1..2], alphabetical),
-    set.remove_from(ends[2..], alphabetical),
-    set.remove_where(key => key < ends[2..]),
+    set.remove_from(ends[2..3], alphabetical),
+    set.remove_batch([ends[3..]], alphabetical),
+    set.remove_where(key => key < ends[2..3]),
   ]
 }
 
 test "borrowed keys that are handed back only borrow their own text" {
-  expect cut_up("f e d c b a").map(set => set.keys.join(" ")) == ["a", "b", "c", "f", "d e"]
+  expect cut_up("f e d c b a").map(set => set.keys.join(" ")) == ["a", "b", "c", "f", "e", "d"]
+}
+
+fn without_articles(text: Str) -> FlatMap<Str, Str> {
+  var map =
+    FlatMap.of(text.words().map(word => Entry { key: word, value: word[..1] }), alphabetical)
+  articles: Text = "a an the"
+  map.remove_batch(articles.words().list(), alphabetical)
+  map
+}
+
+test "a map of borrowed keys can outlive a batch that was removed from it" {
+  expect without_articles("the cat sat").entries.map(entry => entry.value).join("") == "cs"
 }

@@ -30,6 +30,7 @@ test "a set agrees with the model after every step" (steps: List<Step>) {
           :range_inclusive(low, high) => set.remove_range_inclusive(low, high, by_rank)
           :before(high) => set.remove_before(high, by_rank)
           :from(low) => set.remove_from(low, by_rank)
+          :batch(keys) => set.remove_batch(keys, by_rank)
           :by_test(_) => set.remove_where(key => removal.asks_for(key))
         }
 
