@@ -1,17 +1,20 @@
 #!/bin/sh
 # Runs the benchmarks at full size, which the tests can't reach, and compares their answers with
-# those that the package gave before it was tuned.
+# those that the package gave before it was tuned. bench/removal.stet came later, and also limits
+# its own memory.
 set -e
 work=$(mktemp -d)
 trap 'rm -rf "$work"' EXIT
 
 stet build bench/load.stet -o "$work/load"
 stet build bench/odd.stet -o "$work/odd"
+stet build bench/removal.stet -o "$work/removal"
 {
   "$work/load" search
   "$work/load" weather
   "$work/load" words
   "$work/odd"
+  "$work/removal"
 } > "$work/answers"
 
 diff - "$work/answers" <<'END'
@@ -42,4 +45,24 @@ lookups of wide entries 149902615481
 lookups in a million texts 149845
 a list of lookups in 100000 1000627
 a list of lookups in 4000000 999924
+the oldest day 86400
+a batch of 100,000 99136
+one in 100 by a test 99136
+the newest, bit by bit 98000
+a batch of 5 million 4808664
+2500000: rain and wind 869545
+2500000: rain but not wind 3065392
+2500000: wind but not rain 1341989
+100000: rain and wind 39138
+100000: rain but not wind 3895799
+100000: wind but not rain 60371
+1000: rain and wind 377
+1000: rain but not wind 3934560
+1000: wind but not rain 623
+five stay: range 1000000
+five are handed back: range 1000000
+five stay: batch 1000000
+five are handed back: batch 1000000
+five stay: by_test 1000000
+five are handed back: by_test 1000000
 END

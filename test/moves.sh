@@ -1,25 +1,36 @@
 #!/bin/sh
-# Checks that a batch moves the entries from its lowest new key on in one pass, and no others.
+# Checks that a batch moves the entries from its lowest new key on in one pass, and no others, and
+# that a removal does the same from the lowest key that it takes out.
 # A test can't see a move, so this uses the work that `stet eval` counts, which repeats exactly.
 set -e
 
 cost() {
-  stet eval tests/moves.tests --cost "run($1)" < /dev/null \
+  stet eval tests/moves.tests --cost "$1" < /dev/null \
     | sed -n 's/^ *cost: \([0-9]*\) units of work.*/\1/p' | grep .
 }
 
-# Moving an entry takes from 2 to 20 units, and sorting and placing a key takes up to 130. The lower
-# limit shows that moves are counted at all.
-check() {
-  name=$1 batch="$2, $3, $4" count=$4 moved=$5
-  with=$(cost "$batch, true")
-  without=$(cost "$batch, false")
+# The lower limit shows that moves are counted at all.
+check_run() {
+  name=$1 run=$2 arguments=$3 moved=$4 most=$5
+  with=$(cost "$run($arguments, true)")
+  without=$(cost "$run($arguments, false)")
   work=$((with - without))
-  most=$((32 * moved + 200 * count + 1000))
   if [ "$work" -lt "$moved" ] || [ "$work" -gt "$most" ]; then
     echo "$name: $work units of work, which should be from $moved to $most"
     exit 1
   fi
+}
+
+# Moving an entry takes from 2 to 20 units, and sorting and placing a key takes up to 130.
+check() {
+  check_run "$1" run "$2, $3, $4" "$5" $((32 * $5 + 200 * $4 + 1000))
+}
+
+# In a removal, moving an entry takes up to 40.
+check_removal() {
+  for kind in range batch by_test; do
+    check_run "$kind, $1" run_removal ":$kind, $2, $3, $4" "$5" $((48 * $5 + 200 * $4 + 1000))
+  done
 }
 
 # The map has 400,000 keys, from 0 to 799,998.
@@ -35,3 +46,12 @@ check "a correction of the first key"                 0       1       1       0
 check "a correction of the last key"             799998       1       1       0
 check "corrections all over"                          0     800    1000       0
 check "an early correction and a late new key"        0  799995       2       2
+
+#                                                 first    step   count  entries to move
+check_removal "the oldest keys"                       0       2     600  400000
+check_removal "keys all over"                         0     800    1000  400000
+check_removal "a quarter of the keys"                 0       8  100000  400000
+check_removal "keys near the end"                797000       2     500    1500
+check_removal "the last key"                     799998       1       1       1
+check_removal "an absent key at the front"            1       1       1       0
+check_removal "absent keys ahead of the rest"     -1000       1    1000       0

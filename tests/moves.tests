@@ -20,3 +20,32 @@ fn entries(first: Int, step: Int, count: Int) -> List<Entry<Int, Int>> {
 test "odd keys are new, and even ones are corrections" {
   expect run(1, 2, 3, is_inserted: true) == 3 and run(0, 2, 3, is_inserted: true) == 0
 }
+
+type Kind = range | batch | by_test
+
+// The same for a removal of those keys, and returns how many it took out. A range also has the keys
+// between them.
+fn run_removal(kind: Kind, first: Int, step: Int, count: Int, is_removed: Bool) -> Int {
+  var map = FlatMap.of(entries(0, 2, size), ascending)
+  (keys, last) = (List.filled_by(count, i => first + i * step), first + (count - 1) * step)
+  for key in keys {
+    if edit map.get(key, ascending) is some(value) { value = -1 }
+  }
+
+  // Asking a test about each entry doesn't count as moving it.
+  if not is_removed {
+    return if kind is :by_test { map.entries.count(entry => entry.value < 0) } else { 0 }
+  }
+
+  taken = match kind {
+    :range => map.remove_range_inclusive(first, last, ascending)
+    :batch => map.remove_batch(keys, ascending)
+    :by_test => map.remove_where((_, value) => value < 0)
+  }
+
+  taken.size()
+}
+
+test "only the even keys are there to remove" {
+  expect run_removal(each(Kind.all), 0, 1, 5, is_removed: true) == 3
+}
