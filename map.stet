@@ -212,6 +212,15 @@ pub fn FlatMap.remove_range(
   before: fn(K, K) -> Bool,
 ) -> ignorable FlatMap<K, V> {
   from self
+  claim is_permutation(@entries + result.entries, old @entries)
+  claim if (old self).is_ascending(before) {
+    @has_removed(
+      old self,
+      result,
+      before,
+      entry => not before(entry.key, low) and before(entry.key, high),
+    )
+  }
 
   start = @lower_bound(low, before)
   @remove_between(start, max(start, @lower_bound(high, before)))
@@ -225,6 +234,15 @@ pub fn FlatMap.remove_range_inclusive(
   before: fn(K, K) -> Bool,
 ) -> ignorable FlatMap<K, V> {
   from self
+  claim is_permutation(@entries + result.entries, old @entries)
+  claim if (old self).is_ascending(before) {
+    @has_removed(
+      old self,
+      result,
+      before,
+      entry => not before(entry.key, low) and not before(high, entry.key),
+    )
+  }
 
   start = @lower_bound(low, before)
   @remove_between(start, max(start, @upper_bound(high, before)))
@@ -237,6 +255,10 @@ pub fn FlatMap.remove_before(
   before: fn(K, K) -> Bool,
 ) -> ignorable FlatMap<K, V> {
   from self
+  claim is_permutation(@entries + result.entries, old @entries)
+  claim if (old self).is_ascending(before) {
+    @has_removed(old self, result, before, entry => before(entry.key, high))
+  }
 
   @remove_between(0, @lower_bound(high, before))
 }
@@ -244,6 +266,10 @@ pub fn FlatMap.remove_before(
 // Takes out everything from `low` on, and hands it back.
 pub fn FlatMap.remove_from(edit self, low: K, before: fn(K, K) -> Bool) -> ignorable FlatMap<K, V> {
   from self
+  claim is_permutation(@entries + result.entries, old @entries)
+  claim if (old self).is_ascending(before) {
+    @has_removed(old self, result, before, entry => not before(entry.key, low))
+  }
 
   @remove_between(@lower_bound(low, before), @entries.size)
 }
@@ -262,8 +288,21 @@ pub fn FlatMap.remove_batch(
   before: fn(K, K) -> Bool,
 ) -> ignorable FlatMap<K, V> {
   from self
+  claim is_permutation(@entries + result.entries, old @entries)
+  claim if (old self).is_ascending(before) {
+    @has_removed(
+      old self,
+      result,
+      before,
+      entry => batch.any(given => ties(given, entry.key, before)),
+    )
+  }
 
   found = find_batch(@entries, batch, entry => entry.key, before)
+  proof if @is_ascending(before) {
+    splits_by_test(@entries, found, entry => batch.any(given => ties(given, entry.key, before)))
+  }
+
   FlatMap { entries: extract.take_at(edit @entries, edit @room, found) }
 }
 
@@ -271,8 +310,12 @@ pub fn FlatMap.remove_batch(
 // each, in ascending order.
 pub fn FlatMap.remove_where(edit self, test: fn(K, V) -> Bool) -> ignorable FlatMap<K, V> {
   from self
+  claim is_permutation(@entries + result.entries, old @entries)
+  claim identical(result.entries, (old @entries).filter(entry => test(entry.key, entry.value)))
+  claim identical(@entries, (old @entries).filter(entry => not test(entry.key, entry.value)))
 
   accepted = positions_where(@entries, entry => test(entry.key, entry.value))
+  proof splits_by_test(@entries, accepted, entry => test(entry.key, entry.value))
   FlatMap { entries: extract.take_at(edit @entries, edit @room, accepted) }
 }
 
@@ -331,8 +374,22 @@ pub fn FlatMap.difference<K: Copy, V: Copy>(
   before: fn(K, K) -> Bool,
 ) -> FlatMap<K, V> {
   from self
+  claim if @is_ascending(before) and set.is_ascending(before) {
+    identical(
+      result.entries,
+      @entries.filter(entry => not set.keys.any(theirs => ties(theirs, entry.key, before))),
+    ) and result.is_ascending(before)
+  }
 
   common = intersect.common_positions(@entries, set.keys, entry => entry.key, key => key, before)
+  proof if @is_ascending(before) and set.is_ascending(before) {
+    splits_by_test(
+      @entries,
+      common,
+      entry => set.keys.any(theirs => ties(theirs, entry.key, before)),
+    )
+  }
+
   FlatMap { entries: copy_except(@entries, common) }
 }
 
@@ -379,4 +436,19 @@ pub spec fn FlatMap.has_added(
       identical(@get(probe, before), earlier.get(probe, before))
     }
   }
+}
+
+// What's claimed of a removal: it took just the entries that were asked for, it left all the
+// others, and both still ascend.
+pub inline spec fn FlatMap.has_removed(
+  self,
+  earlier: FlatMap<K, V>,
+  taken: FlatMap<K, V>,
+  before: fn(K, K) -> Bool,
+  is_asked_for: fn(Entry<K, V>) -> Bool,
+) -> Bool {
+  identical(taken.entries, earlier.entries.filter(is_asked_for))
+    and identical(@entries, earlier.entries.filter(entry => not is_asked_for(entry)))
+    and @is_ascending(before)
+    and taken.is_ascending(before)
 }

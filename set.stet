@@ -157,6 +157,10 @@ pub fn FlatSet.remove_range(
   before: fn(K, K) -> Bool,
 ) -> ignorable FlatSet<K> {
   from self
+  claim is_permutation(@keys + result.keys, old @keys)
+  claim if (old self).is_ascending(before) {
+    @has_removed(old self, result, before, key => not before(key, low) and before(key, high))
+  }
 
   start = @lower_bound(low, before)
   @remove_between(start, max(start, @lower_bound(high, before)))
@@ -170,6 +174,10 @@ pub fn FlatSet.remove_range_inclusive(
   before: fn(K, K) -> Bool,
 ) -> ignorable FlatSet<K> {
   from self
+  claim is_permutation(@keys + result.keys, old @keys)
+  claim if (old self).is_ascending(before) {
+    @has_removed(old self, result, before, key => not before(key, low) and not before(high, key))
+  }
 
   start = @lower_bound(low, before)
   @remove_between(start, max(start, @upper_bound(high, before)))
@@ -178,6 +186,10 @@ pub fn FlatSet.remove_range_inclusive(
 // Takes out everything that's strictly before `high`, and hands it back.
 pub fn FlatSet.remove_before(edit self, high: K, before: fn(K, K) -> Bool) -> ignorable FlatSet<K> {
   from self
+  claim is_permutation(@keys + result.keys, old @keys)
+  claim if (old self).is_ascending(before) {
+    @has_removed(old self, result, before, key => before(key, high))
+  }
 
   @remove_between(0, @lower_bound(high, before))
 }
@@ -185,6 +197,10 @@ pub fn FlatSet.remove_before(edit self, high: K, before: fn(K, K) -> Bool) -> ig
 // Takes out everything from `low` on, and hands it back.
 pub fn FlatSet.remove_from(edit self, low: K, before: fn(K, K) -> Bool) -> ignorable FlatSet<K> {
   from self
+  claim is_permutation(@keys + result.keys, old @keys)
+  claim if (old self).is_ascending(before) {
+    @has_removed(old self, result, before, key => not before(key, low))
+  }
 
   @remove_between(@lower_bound(low, before), @keys.size)
 }
@@ -203,8 +219,16 @@ pub fn FlatSet.remove_batch(
   before: fn(K, K) -> Bool,
 ) -> ignorable FlatSet<K> {
   from self
+  claim is_permutation(@keys + result.keys, old @keys)
+  claim if (old self).is_ascending(before) {
+    @has_removed(old self, result, before, key => batch.any(given => ties(given, key, before)))
+  }
 
   found = find_batch(@keys, batch, key => key, before)
+  proof if @is_ascending(before) {
+    splits_by_test(@keys, found, key => batch.any(given => ties(given, key, before)))
+  }
+
   FlatSet { keys: extract.take_at(edit @keys, edit @room, found) }
 }
 
@@ -212,8 +236,12 @@ pub fn FlatSet.remove_batch(
 // in ascending order.
 pub fn FlatSet.remove_where(edit self, test: fn(K) -> Bool) -> ignorable FlatSet<K> {
   from self
+  claim is_permutation(@keys + result.keys, old @keys)
+  claim identical(result.keys, (old @keys).filter(key => test(key)))
+  claim identical(@keys, (old @keys).filter(key => not test(key)))
 
   accepted = positions_where(@keys, test)
+  proof splits_by_test(@keys, accepted, key => test(key))
   FlatSet { keys: extract.take_at(edit @keys, edit @room, accepted) }
 }
 
@@ -242,8 +270,18 @@ pub fn FlatSet.difference<K: Copy>(
   before: fn(K, K) -> Bool,
 ) -> FlatSet<K> {
   from self
+  claim if @is_ascending(before) and other.is_ascending(before) {
+    identical(
+      result.keys,
+      @keys.filter(key => not other.keys.any(theirs => ties(theirs, key, before))),
+    ) and result.is_ascending(before)
+  }
 
   common = intersect.common_positions(@keys, other.keys, key => key, key => key, before)
+  proof if @is_ascending(before) and other.is_ascending(before) {
+    splits_by_test(@keys, common, key => other.keys.any(theirs => ties(theirs, key, before)))
+  }
+
   FlatSet { keys: copy_except(@keys, common) }
 }
 
@@ -266,9 +304,27 @@ fn find_batch<T, K>(
   key_of: fn(T) -> read K,
   before: fn(K, K) -> Bool,
 ) -> List<Int> {
-  claim are_positions(result, items.size)
+  claim if is_order(before) and ascends(items, key_of, before) {
+    are_positions(result, items.size)
+      and marks(result, items, item => batch.any(given => ties(given, key_of(item), before)))
+  }
 
   borrowed = List<read K>.filled_by(batch.size, i => batch[i])
   set = FlatSet<read K>.of(borrowed, (a, b) => before(a, b))
   intersect.common_positions(items, set.keys, key_of, key => key, before)
+}
+
+// What's claimed of a removal: it took just the keys that were asked for, it left all the others,
+// and both still ascend.
+pub inline spec fn FlatSet.has_removed(
+  self,
+  earlier: FlatSet<K>,
+  taken: FlatSet<K>,
+  before: fn(K, K) -> Bool,
+  is_asked_for: fn(K) -> Bool,
+) -> Bool {
+  identical(taken.keys, earlier.keys.filter(is_asked_for))
+    and identical(@keys, earlier.keys.filter(key => not is_asked_for(key)))
+    and @is_ascending(before)
+    and taken.is_ascending(before)
 }

@@ -85,6 +85,10 @@ pub inline fn match_blocks<A, B, K, R>(
   // A first stride that's longer than a block's share of the large side is usually the last.
   share = (large.size - large_start) / ((small.size - small_start) / block_size)
   stride = share + share / 4 + 1
+  proof if is_valid {
+    skip_right(small, large, done, 0, start, small_key, large_key, before)
+  }
+
   loop {
     invariant if is_valid {
       identical(made + scanned(small, large, done, 0, small_key, large_key, before, make), wanted)
@@ -124,6 +128,21 @@ pub inline fn match_blocks<A, B, K, R>(
 
     proof if is_valid {
       take_hits(small, large, done, places, block_size, small_key, large_key, before)
+      pairs = scan(small, large, done, 0, small_key, large_key, before)
+      all = scanned(small, large, done, 0, small_key, large_key, before, make)
+      prove count <= all.size
+        and identical(
+          all[count..],
+          scanned(small, large, done + block_size, 0, small_key, large_key, before, make),
+        )
+      prove every h in 0..count {
+        pairs[h].0 == done + hits[h] and pairs[h].1 == places[hits[h]]
+      }
+
+      prove every h in 0..count { identical(made[earlier.size + h], all[h]) }
+      prove identical(made[earlier.size..], all[..count])
+      prove identical(made, earlier + all[..count])
+      prove identical(made + all[count..], wanted)
     }
 
     takes_turns = count < block_size - run_size and ends[run_count - 1] - start >= run_size

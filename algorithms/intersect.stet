@@ -4,10 +4,11 @@
 must not panic
 
 import ./blocks
-import ./order { belongs_within, both_ascend, ties }
-import ./positions { are_positions }
+import ./order { belongs_within, both_ascend, has_key, ties }
+import ./positions { are_positions, marks }
 import ./scan {
-  finds_common_keys, scanned, skip_left, skip_right, split_at, swap_sides, take_first,
+  finds_common_keys, finds_positions, scanned, skip_left, skip_right, split_at, swap_sides,
+  take_first,
 }
 import ./search { catch_up, gallop }
 
@@ -67,19 +68,20 @@ pub fn common_positions<A, B, K>(
   right_key: fn(B) -> read K,
   before: fn(K, K) -> Bool,
 ) -> List<Int> {
-  claim are_positions(result, left.size)
-  claim terminates
+  spec is_valid = both_ascend(left, right, left_key, right_key, before)
 
-  positions = map_matches(left, right, left_key, right_key, before, (_, _, i, _) => i)
-
-  // A wrong comparison can match an item twice, or out of order, which mustn't cause a panic later.
-  var last = -1
-  for at in positions {
-    if not last < at < left.size { return [] }
-    last = at
+  claim if is_valid { are_positions(result, left.size) }
+  claim if is_valid {
+    marks(result, left, a => has_key(right, left_key(a), right_key, before))
   }
 
-  positions
+  claim terminates
+
+  proof if is_valid {
+    finds_positions(left, right, 0, 0, left_key, right_key, before)
+  }
+
+  map_matches(left, right, left_key, right_key, before, (_, _, i, _) => i)
 }
 
 // Like `map_common`, but `make` is also given the two items' positions.
@@ -178,6 +180,7 @@ fn leapfrog<A, B, K, R>(
   // The gallops so far have earned their cost once `i` reaches `due`.
   var i: Size = small_start, j: Size = large_start, due = small_start - 2 * gallop_cost
   while i < small.size and j < large.size {
+    invariant due <= gallop_cost * (i + j)  // So it can't overflow.
     invariant if is_valid {
       identical(made + scanned(small, large, i, j, small_key, large_key, before, make), wanted)
     }

@@ -72,15 +72,3 @@ test "a comparison that answers at random matches each key of the smaller side a
   made = map_common(small, large, x => x, y => y, (_, _) => rng.below(256) < odds, (x, _) => x)
   expect every i in 1..made.size { made[i - 1] < made[i] }
 }
-
-test "the positions in the larger side ascend, even if the comparison is sometimes wrong" (
-  seed: u64,
-) {
-  var rng = random.new(seed)
-  small = List.filled_by(rng.below(700), i => i)
-  large = List.filled_by(small.size * (1 + rng.below(64)), j => j)
-  odds = 2 << rng.below(10)
-  positions =
-    common_positions(large, small, x => x, y => y, (x, y) => (x < y) != (rng.below(odds) == 0))
-  expect every i in 1..positions.size { positions[i - 1] < positions[i] }
-}

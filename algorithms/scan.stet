@@ -1,6 +1,6 @@
 // The plain scan that an intersection is proved to agree with, and lemmas for proving that. None
 // of this is compiled.
-import ./order { belongs_within, both_ascend, is_order, ties }
+import ./order { belongs_within, both_ascend, has_key, is_order, ties }
 
 // Walks both lists one item at a time, from `i` and `j` on, and lists the pairs of positions whose
 // keys tie.
@@ -210,5 +210,50 @@ pub proof fn finds_common_keys<A, B, K>(
     } else {
       finds_common_keys(left, right, i + 1, j + 1, left_key, right_key, before)
     }
+  }
+}
+
+// The same, of its positions in `left`.
+pub proof fn finds_positions<A, B, K>(
+  left: [A],
+  right: [B],
+  i: Int,
+  j: Int,
+  left_key: fn(A) -> read K,
+  right_key: fn(B) -> read K,
+  before: fn(K, K) -> Bool,
+) {
+  require both_ascend(left, right, left_key, right_key, before)
+  require 0 <= i <= left.size, 0 <= j <= right.size
+  require i == left.size or j == 0 or before(right_key(right[j - 1]), left_key(left[i]))
+  decreases left.size + right.size - i - j
+
+  spec pairs = scan(left, right, i, j, left_key, right_key, before)
+  claim every n in 0..pairs.size {
+    every m in 0..n { pairs[m].0 < pairs[n].0 }
+  }
+
+  claim every at in i..left.size {
+    pairs.any(pair => pair.0 == at) == has_key(right, left_key(left[at]), right_key, before)
+  }
+
+  if i < left.size and j < right.size {
+    if before(left_key(left[i]), right_key(right[j])) {
+      finds_positions(left, right, i + 1, j, left_key, right_key, before)
+      prove not has_key(right, left_key(left[i]), right_key, before)
+    } else if before(right_key(right[j]), left_key(left[i])) {
+      finds_positions(left, right, i, j + 1, left_key, right_key, before)
+    } else {
+      finds_positions(left, right, i + 1, j + 1, left_key, right_key, before)
+      rest = scan(left, right, i + 1, j + 1, left_key, right_key, before)
+      prove identical(pairs, [(i, j)] + rest)
+      prove pairs[0].0 == i and has_key(right, left_key(left[i]), right_key, before)
+      prove every n, pair in rest { pairs[n + 1].0 == pair.0 }
+      prove every at in i + 1..left.size {
+        pairs.any(pair => pair.0 == at) == rest.any(pair => pair.0 == at)
+      }
+    }
+  } else {
+    prove every at in i..left.size { not has_key(right, left_key(left[at]), right_key, before) }
   }
 }

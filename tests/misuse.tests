@@ -31,6 +31,10 @@ test "a removal loses no entry, even if the comparison is sometimes or always wr
   map = FlatMap.of(entries, (a, b) => unreliable(edit coin, odds, a, b))
   (low, high) = (rng.below(5000), rng.below(5000))
   batch = List.filled_by(rng.below(1 << rng.below(12)), _ => rng.below(5000))
+  others =
+    map.difference(FlatSet.of(batch, (a, b) => a < b), (a, b) => unreliable(edit coin, odds, a, b))
+  expect others.size() <= map.size()
+
   for kind in 0..5 {
     var left = copy map
     taken = match kind {
