@@ -19,6 +19,10 @@ fn search() {
     for number in common.intersection(rare, ascending).keys {
       Console.print("\"the\" and \"rain\": {documents[number]}")
     }
+
+    for number in rare.difference(common, ascending).keys {
+      Console.print("\"rain\" but not \"the\": {documents[number]}")
+    }
   }
 }
 
@@ -39,6 +43,12 @@ fn weather() {
   for reading in readings.range_inclusive(8, 12, ascending) {
     Console.print("{reading.key}:00 was {reading.value} degrees")
   }
+
+  // One reading is withdrawn, any that can't be true are dropped, and the morning's are archived.
+  readings.remove_batch([15], ascending)
+  readings.remove_where((_, degrees) => degrees > 60.0)
+  archive = readings.remove_before(12, ascending)
+  Console.print("{archive.size()} archived, {readings.size()} left")
 }
 
 fn main() {

@@ -10,11 +10,11 @@ cp package.stet "$work"
 cd "$work"
 stet add "$package" local/flatsorted
 
-# The claims leave out a `combine` that has side effects, but it still has to build.
+# The claims leave out a `combine` or a test that has side effects, but it still has to build.
 cat > main.stet <<'END'
 must not panic
 
-import local/flatsorted { Entry, FlatMap }
+import local/flatsorted { Entry, FlatMap, FlatSet }
 
 fn main() {
   var map = FlatMap<Int, Int>.new(), calls = 0
@@ -23,6 +23,16 @@ fn main() {
     calls = calls +% 1
     Console.print("call {calls} adds {added}")
   })
+
+  rest = map.difference(FlatSet<Int>.of([1], (a, b) => a < b), (a, b) => a < b)
+  map.remove_where((key, _) => {
+    Console.print("asked about {key}")
+    key == 1
+  })
+
+  map.remove_batch([3], (a, b) => a < b)
+  map.remove_from(3, (a, b) => a < b)
+  Console.print("equal: {map == rest}")
 }
 END
 
@@ -31,4 +41,7 @@ stet build main.stet -o main
 diff - answers <<'END'
 call 1 adds 1
 call 2 adds 2
+asked about 1
+asked about 2
+equal: true
 END
