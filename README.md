@@ -1,5 +1,5 @@
 # flatsorted
-Sorted maps and sets held in one contiguous array, for data that's read far more often than it changes. They have batch insertion, range slices, and a galloping intersection that stays cheap when one side is much larger.
+Sorted maps and sets held in one contiguous array, for data that's read far more often than it changes. They have batch insertion, range slices, removal of many keys at once, and a galloping intersection and difference that stay cheap when one side is much larger.
 
 Add the package with `stet add PATH/TO/THIS/FOLDER local/flatsorted`, and then:
 
@@ -14,6 +14,9 @@ fn main() {
   wind = FlatSet<Int>.of([3, 19, 25, 40], ascending)
   Console.print("{rain.intersection(wind, ascending).keys}")  // [19, 40]
 
+  // Which have rain but not wind?
+  Console.print("{rain.difference(wind, ascending).keys}")  // [7]
+
   // What were the readings from 8:00 up to 15:00?
   var readings = FlatMap<Int, F64>.new()
   readings.insert(6, 2.5, ascending)
@@ -21,12 +24,16 @@ fn main() {
   for reading in readings.range(8, 15, ascending) {
     Console.print("{reading.key}:00 {reading.value}")  // 9:00 4.5
   }
+
+  // Archive the morning's readings.
+  archive = readings.remove_before(12, ascending)
+  Console.print("{archive.size()} archived, {readings.size()} left")  // 2 archived, 1 left
 }
 ```
 demo/main.stet is a longer example.
 
 ## The comparison
-Each call that compares keys takes `before(a, b)`, which says whether `a` comes strictly before `b`. **Pass the same one to every call,** and for an intersection it has to be the one that built both sides. Two keys are the same key if neither comes before the other. It has to be a valid order, so use `<` or `>` and not `<=`, and keep NaN out of float keys. Nothing checks this, and by `<` a NaN is the same key as every other, so inserting one into a map overwrites the first entry's value. If a key could be NaN, compare `a.ordered_bits() < b.ordered_bits()`, which also tells -0.0 from 0.0.
+Each call that compares keys takes `before(a, b)`, which says whether `a` comes strictly before `b`. **Pass the same one to every call,** and for an intersection or a difference it has to be the one that built both sides. Two keys are the same key if neither comes before the other. It has to be a valid order, so use `<` or `>` and not `<=`, and keep NaN out of float keys. Nothing checks this. A wrong comparison never causes a panic, but may give wrong answers: by `<` a NaN is the same key as every other, so inserting one into a map overwrites the first entry's value. If a key could be NaN, compare `a.ordered_bits() < b.ordered_bits()`, which also tells -0.0 from 0.0.
 
 Keys and values can be of any type, including borrowed ones and those that can't be copied.
 
@@ -47,14 +54,21 @@ Here n is the size of the map or set, or of the larger side, and m is that of th
 | `set.insert(key)`, `remove(key)` | On a set, they return whether it changed | n |
 | `insert_batch(list)` | The same result as inserting each in turn | m log m + n |
 | `map.insert_with`, `map.insert_batch_with` | Take a `combine` for repeated keys (below) | as above |
+| `remove_range(low, high)`, `remove_range_inclusive(low, high)` | Take out what `range` or `range_inclusive` would show | log n, and one pass |
+| `remove_before(high)`, `remove_from(low)` | Take out everything strictly before a key, or from a key on | log n, and one pass |
+| `remove_batch(keys)` | Takes out these keys, which may be in any order, repeat or be absent | m log m + m log(1 + n/m), and one pass |
+| `remove_where(test)` | Takes out what `test(key, value)` accepts, or on a set `test(key)`. It's asked once about each entry, in ascending order | n |
 | `intersection(other)` | The keys that are in both. On a map it takes a function that makes one value of the two | m log(1 + n/m) |
 | `map.restricted_to(set)` | The entries whose keys are in the set | m log(1 + n/m) |
 | `map_common(other, make)`, `map.map_common_with_set(set, make)` | A list of what `make` returns for each pair that matches. Unlike the two above, they don't need copyable keys | m log(1 + n/m) |
+| `difference(set)` | A copy of the keys, or of a map's entries, that aren't in the set | m log(1 + n/m), and the copying |
 
 - **A repeated key** keeps the key that was stored first, and gets the last value. To add values up instead, pass a `combine` such as `(edit total, take more) => { total += more }`. It starts from the stored value, and takes a batch's values in their order.
 - **A slice** is a plain `[Entry<K, V>]` or `[K]` that borrows the array, so nothing is copied. It's empty if the ends are the wrong way round.
 - **An intersection** costs the same whichever side comes first, and its keys are copied from the first.
 - **A batch** only moves the entries from its lowest new key on, so it's cheap to append later keys or to change the values of keys that are there. It works in place, with temporary memory in proportion to the batch. As with any list, new keys now and then make the array outgrow its room and move as a whole. The room that it keeps goes by the number of keys, however often the batch repeats them.
+- **A removal by range, batch or test** hands back the stored keys and values that it took out, as a new map or set, which you may ignore. It only moves the entries from the lowest key that it takes out on, with temporary memory in proportion to the batch or to what it takes. If that leaves at most half of the most keys that there have been since room was last given back, it gives the spare room back, which moves the rest. `remove` keeps its room, and so does a removal that finds nothing.
+- **`==`** compares two maps' entries, or two sets' keys. To use a whole map or set as a key of std's `Map` or `Set`, use its `entries` or `keys`.
 
 ## Speed
 Build a benchmark with `stet build bench/load.stet -o tmp/load`. On one machine, whose times vary by a fifth from run to run:
@@ -78,23 +92,36 @@ With Text keys, most of the time goes to the comparisons. bench/odd.stet times t
 | 100,000 | 2 ms | 6 ms |
 | 8.8 million | 35 ms | 110 ms |
 
+bench/removal.stet times removals from a map of 10 million entries, and differences:
+
+| What it does | Time |
+|-|-:|
+| Removes the oldest 86,400 | 50 ms |
+| Removes a shuffled batch of 100,000, or as many by a test | 120 ms |
+| Removes a shuffled batch of 5 million. Most of that is the sort, which is slower than `insert_batch`'s because the keys are only borrowed | 1.7 s |
+| Takes 3.9 million keys minus 2.2 million, whose intersection takes 23 ms | 38 ms |
+
 ## What's proved
-The package's own code never panics, and a batch's merge and an intersection always end. The rest is for calls that return, with a valid comparison that's the same in every call, and closures that have no side effects. It's proved for lists of any length, whose keys are compared by a rank and may tie (proved.stet), and not for every type at once.
-- The keys are strictly ascending in a map or a set that's new or comes from `of`. If they are, they still are after an insertion, a removal or a batch, and so are an intersection's.
+The package's own code never panics, and a batch's merge, an intersection and a removal's closing of its gaps always end. Except where it says otherwise, the rest is for calls that return, with a valid comparison that's the same in every call, and closures that have no side effects. It's proved for lists of any length, whose keys are compared by a rank and may tie (proved.stet), and not for every type at once.
+- The keys are strictly ascending in a map or a set that's new or comes from `of`. If they are, they still are after an insertion, a removal or a batch, and so are those of an intersection, a difference and what a removal hands back.
 - A lookup finds what a search from the start would, and a range has exactly the entries between its ends.
 - `insert` and `remove` do what they say to their key, and leave every other key as it was. Assigning through `get` changes that key's value, and nothing else.
 - `insert_batch` and `of` give exactly the map or set that calling `insert` on each entry would. Of keys that tie, the first that was given stays, and it has the last value.
 - For one sample `combine`, `insert_with` changes only its key's value, to what `combine` makes of it, and `insert_batch_with` gives exactly what calling `insert_with` on each entry would.
 - `intersection` and `restricted_to` have exactly the keys that are on both sides, as the first side has them, with the right values. For two maps, that's with one sample function for making the values.
 - With a `make` that returns both of its arguments, `map_common` and `map_common_with_set` give exactly the pairs that match, in order.
+- A removal by range, batch or test hands back exactly the stored entries that were asked for, and leaves exactly the others, all unchanged. `remove_batch` leaves what calling `remove` on each key would.
+- Even if the comparison isn't valid, or isn't the one that built the map or set, each entry is afterward either still there or handed back, and never both.
+- `difference` has exactly the first side's entries whose keys aren't in the second, which are those that an intersection leaves out.
 
 `stet add` proves again that the package never panics, which takes a minute or two the first time.
 
 ## What's only tested
-- The costs. Tests count the comparisons of lookups, ranges, batches and intersections. Lookups and ranges go up to 2 million keys, and intersections to 70,000 on the smaller side. test/moves.sh limits the work of a batch, so that it can't shift the array once for each new key, or move entries ahead of its lowest new key. test/intersection_work.sh limits that of an intersection, so that it can't copy or walk its larger side.
-- The memory that a batch or an intersection leaves behind.
+- The costs. Tests count the comparisons of lookups, ranges, batches, removals, intersections and differences. Lookups and ranges go up to 2 million keys, and intersections to 70,000 on the smaller side. test/moves.sh limits the work of a batch or a removal, so that it can't shift the array once for each key, or move entries ahead of the lowest that it adds or takes out. test/intersection_work.sh limits that of an intersection, and of a small side minus a large one, so that they can't copy or walk the larger side.
+- The memory that a batch, a removal, an intersection or a difference leaves behind, and that `==` ignores spare room.
+- That `remove_where` asks about each entry once, in ascending order.
 - Other functions for `combine` and `make`. They run the code that's proved above.
 - Closures that have side effects, and keys and values that are borrowed or can't be copied.
-- That a batch loses no values even if the comparison isn't valid.
+- That inserting a batch loses no values even if the comparison isn't valid.
 
-test/answers.sh also checks the answers of bench/load.stet and bench/odd.stet at full size. slow/install.sh adds the package to a new project and builds with it. `stet test` doesn't run that one, so run it from this folder after changing a claim.
+test/answers.sh also checks the answers of bench/load.stet, bench/odd.stet and bench/removal.stet at full size. slow/install.sh adds the package to a new project and builds with it. `stet test` doesn't run that one, so run it from this folder after changing a claim.
