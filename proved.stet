@@ -135,17 +135,6 @@ pub proof fn difference_is_the_rest(
     map.restricted_to(other, by_rank).entries + map.difference(other, by_rank).entries,
     map.entries,
   )
-
-  permutation_partition(
-    set.keys,
-    key => other.keys.any(theirs => theirs.rank == key.rank),
-    key => not other.keys.any(theirs => theirs.rank == key.rank),
-  )
-  permutation_partition(
-    map.entries,
-    entry => other.keys.any(theirs => theirs.rank == entry.key.rank),
-    entry => not other.keys.any(theirs => theirs.rank == entry.key.rank),
-  )
 }
 
 // The second comparison could be any at all, valid or not, since `pairs` lists where it says yes.
@@ -216,11 +205,7 @@ pub fn remove_entries_in_turn(edit map: FlatMap<Key, Int>, batch: [Key]) {
         and identical(map.entries, outside(old map.entries, batch[..done], entry => entry.key))
     }
 
-    spec earlier = map.entries
     map.remove(key, by_rank)
-    prove if is_valid {
-      identical(map.entries, earlier.filter(entry => entry.key.rank != key.rank))
-    }
 
     proof one_more_is_outside(old map.entries, batch, done, entry => entry.key)
   }

@@ -140,9 +140,6 @@ pub inline fn match_blocks<A, B, K, R>(
       }
 
       prove every h in 0..count { identical(made[earlier.size + h], all[h]) }
-      prove identical(made[earlier.size..], all[..count])
-      prove identical(made, earlier + all[..count])
-      prove identical(made + all[count..], wanted)
     }
 
     takes_turns = count < block_size - run_size and ends[run_count - 1] - start >= run_size

@@ -92,19 +92,9 @@ pub proof fn splits_by_test<T>(items: [T], positions: [Int], test: fn(T) -> Bool
   if positions.last() is some(last) {
     earlier = positions[..positions.size - 1]
     (front, back) = (items[..last], items[last + 1..])
-    prove identical(positions, earlier + [last])
-    prove every at in 0..last { earlier.has(at) == positions.has(at) }
-    prove every at in last + 1..items.size { not positions.has(at) }
-    prove every at in last + 1..items.size { not test(items[at]) }
-    prove positions.has(last) and test(items[last])
     splits_by_test(front, earlier, test)
-    prove identical(picked(items, positions), picked(front, earlier) + [items[last]])
     prove identical(items, front + [items[last]] + back)
     filter_none(back, test)
     filter_all(back, item => not test(item))
-  } else {
-    prove every at in 0..items.size { not positions.has(at) and not test(items[at]) }
-    filter_none(items, test)
-    filter_all(items, item => not test(item))
   }
 }

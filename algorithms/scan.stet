@@ -204,7 +204,6 @@ pub proof fn finds_common_keys<A, B, K>(
   if i < left.size {
     if j == right.size or before(left_key(left[i]), right_key(right[j])) {
       finds_common_keys(left, right, i + 1, j, left_key, right_key, before)
-      prove not right.any(b => ties(left_key(left[i]), right_key(b), before))
     } else if before(right_key(right[j]), left_key(left[i])) {
       finds_common_keys(left, right, i, j + 1, left_key, right_key, before)
     } else {
@@ -240,20 +239,10 @@ pub proof fn finds_positions<A, B, K>(
   if i < left.size and j < right.size {
     if before(left_key(left[i]), right_key(right[j])) {
       finds_positions(left, right, i + 1, j, left_key, right_key, before)
-      prove not has_key(right, left_key(left[i]), right_key, before)
     } else if before(right_key(right[j]), left_key(left[i])) {
       finds_positions(left, right, i, j + 1, left_key, right_key, before)
     } else {
       finds_positions(left, right, i + 1, j + 1, left_key, right_key, before)
-      rest = scan(left, right, i + 1, j + 1, left_key, right_key, before)
-      prove identical(pairs, [(i, j)] + rest)
-      prove pairs[0].0 == i and has_key(right, left_key(left[i]), right_key, before)
-      prove every n, pair in rest { pairs[n + 1].0 == pair.0 }
-      prove every at in i + 1..left.size {
-        pairs.any(pair => pair.0 == at) == rest.any(pair => pair.0 == at)
-      }
     }
-  } else {
-    prove every at in i..left.size { not has_key(right, left_key(left[at]), right_key, before) }
   }
 }
