@@ -114,7 +114,7 @@ The package's own code never panics, and a batch's merge, an intersection and a 
 - Even if the comparison isn't valid, or isn't the one that built the map or set, each entry is afterward either still there or handed back, and never both.
 - `difference` has exactly the first side's entries whose keys aren't in the second, which are those that an intersection leaves out.
 
-`stet add` proves again that the package never panics, which takes a minute or two the first time.
+`stet add` proves again that the package never panics, which takes a few minutes the first time.
 
 ## What's only tested
 - The costs. Tests count the comparisons of lookups, ranges, batches, removals, intersections and differences. Lookups and ranges go up to 2 million keys, and intersections to 70,000 on the smaller side. test/moves.sh limits the work of a batch or a removal, so that it can't shift the array once for each key, or move entries ahead of the lowest that it adds or takes out. test/intersection_work.sh limits that of an intersection, and of a small side minus a large one, so that they can't copy or walk the larger side.
