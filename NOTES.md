@@ -1,14 +1,14 @@
 # Notes
 
 ## Open questions about the spec
-- Does anyone use a whole `FlatSet` or `FlatMap` as a key of std's `Map` or `Set`? That used to compile, and now they have to use its `keys` or `entries`. A List doesn't tell how much room it has, so to know when to give some back, each now has a private count. `==` has to ignore that, and Stet won't hash a type that has its own `==`. The other way to bound the memory is to copy all that stays in every removal, which takes 40 ms to drop the last of 10 million entries. We took that to be against "entries ahead of the lowest key taken out stay where they are".
+- What should `change_keys` do when two keys become the same key, as when times are rounded to the hour? The ticket says that each new key finds its old value, but a key can't be there twice (rule 2), and we kept that rule. Nor can the call refuse and leave the map as it was, since that would take a second copy of the keys. So it treats them as any repeated key: the first key stays, with the last value. The keys and values that are left over are handed back, so none is lost.
 
 ## Rules that must always hold
-1. A wrong or changed comparison isn't checked, and may give wrong answers. But it never causes a panic, and a removal still loses no entry.
+1. A wrong or changed comparison isn't checked, and may give wrong answers. But it never causes a panic, a removal still loses no entry, and `change_keys` no key or value.
 
 The rest are for a valid comparison that's the same in every call.
 
-2. Keys are always strictly ascending, so no key is there twice. That includes what a removal hands back, and a difference.
+2. Keys are always strictly ascending, so no key is there twice. That includes what a removal hands back, a difference, and what `change_keys` leaves, whatever its function does.
 3. A lookup finds what I put under that key, and changing one key never loses or alters another.
 4. Inserting or removing a batch gives the same result as inserting or removing its entries one by one.
 5. A range has every entry between its ends, and no other.
@@ -17,8 +17,11 @@ The rest are for a valid comparison that's the same in every call.
 8. A removal's test is asked exactly once about each entry, in ascending order.
 9. Big data stays cheap. Lookups and a range's ends take logarithmic time, a batch costs its sort and one merge, and an intersection is at most linear in the smaller side and logarithmic in the larger, in either order. A difference costs that and the copying of its result. Removing a batch costs its sort, an intersection and one pass.
 10. No removal shifts the array once for each key. Entries ahead of the lowest key taken out stay where they are, unless room is being given back, and a removal that finds nothing moves nothing.
-11. A batch, an intersection or a difference leaves memory in proportion to the keys in its result, and not to its input. Once a removal by range, batch or test has taken something out, what stays and what's handed back each keep memory in proportion to their own keys.
+11. A batch, an intersection or a difference leaves memory in proportion to the keys in its result, and not to its input. Once a removal by range, batch or test has taken something out, what stays and what's handed back each keep memory in proportion to their own keys. So do they once `change_keys` has handed something back.
+12. `change_keys` asks its function exactly once about each key that I had, from the first to the last, and about no other. That holds for any comparison.
+13. After `change_keys`, looking up an entry's new key finds the value that it had before, unchanged. The one exception is a value whose new key is also that of a later entry, and that value is handed back.
+14. If the new keys still strictly ascend, `change_keys` takes linear time and no extra memory. Otherwise it also costs a sort.
 
 ## Other rules
 - `insert_batch_with` calls `combine` in order of key, and for each key in the batch's order. Only a `combine` with side effects can tell that from one-by-one insertion.
-- `remove` doesn't give memory back. A removal by range, batch or test does, if it takes something out and leaves at most half of the most keys that there have been since room was last given back.
+- `remove` doesn't give memory back. A removal by range, batch or test does, as does `change_keys`, if it takes something out and leaves at most half of the most keys that there have been since room was last given back.
