@@ -21,4 +21,4 @@ import ./algorithms/search
 import ./algorithms/shift { Arrival, admit, are_in_order, woven }
 import ./algorithms/sorting { sorting_changes_nothing }
 
-part map, merge, set
+part map, merge, rekey, set

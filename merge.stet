@@ -178,11 +178,12 @@ inline fn fold<T>(
   combine(edit stored, added)
 }
 
-fn has_ties<T, K>(sorted: [T], key_of: fn(T) -> read K, before: fn(K, K) -> Bool) -> Bool {
-  claim if is_order(before) and not result { ascends(sorted, key_of, before) }
+// Whether any key fails to come before the next one. That's a tie if the list is sorted.
+fn has_ties<T, K>(items: [T], key_of: fn(T) -> read K, before: fn(K, K) -> Bool) -> Bool {
+  claim if is_order(before) and not result { ascends(items, key_of, before) }
 
-  for i in 1..sorted.size {
-    if not before(key_of(sorted[i - 1]), key_of(sorted[i])) { return true }
+  for i in 1..items.size {
+    if not before(key_of(items[i - 1]), key_of(items[i])) { return true }
   }
 
   false

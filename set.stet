@@ -245,6 +245,20 @@ pub fn FlatSet.remove_where(edit self, test: fn(K) -> Bool) -> ignorable FlatSet
   FlatSet { keys: extract.take_at(edit @keys, edit @room, accepted) }
 }
 
+// Replaces each key with what `change` makes of it. It's asked exactly once about each, from the
+// first to the last. If the new keys still strictly ascend, this takes linear time and no extra
+// memory, and otherwise they're sorted. Of keys that become the same, the first stays, and the
+// others are handed back.
+pub fn FlatSet.change_keys(
+  edit self,
+  before: fn(K, K) -> Bool,
+  change: fn(take K) -> K,
+) -> ignorable List<K> {
+  change_each(edit @keys, change)
+  repeats = sort_and_find_repeats(edit @keys, key => key, before)
+  extract.take_at(edit @keys, edit @room, repeats)
+}
+
 // Returns the keys that are in both sets, copied from this one. The cost is at most linear in the
 // smaller set and logarithmic in the larger, whichever that is.
 pub fn FlatSet.intersection<K: Copy>(

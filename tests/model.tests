@@ -70,3 +70,27 @@ pub fn Model.remove_many(edit self, removal: Removal) -> List<Entry<Key, Text>> 
   for entry in taken { @remove(entry.key) }
   taken
 }
+
+// A function for `change_keys`. `shift` mostly keeps the order, and `table` can be any function.
+pub type Change = shift(Rank) | table([Key; 24])
+
+pub fn Change.of(self, key: Key) -> Key {
+  match self {
+    :shift(step) => Key { rank: (key.rank + step) % 24, label: key.label }
+    :table(keys) => keys[key.rank]
+  }
+}
+
+// Inserts each value under its new key, in the old order. Returns each key that was already there,
+// with the value that was replaced.
+pub fn Model.change_keys(edit self, change: Change) -> List<Entry<Key, Text>> {
+  var changed = Model.new(), left_over = List<Entry<Key, Text>>()
+  for entry in @entries() {
+    key = change.of(entry.key)
+    if changed.get(key) is some(value) { left_over.push(Entry { key, value }) }
+    changed.insert(key, entry.value)
+  }
+
+  self = changed
+  left_over.sorted_by(entry => entry.key.rank)
+}

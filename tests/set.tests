@@ -1,12 +1,17 @@
 import flatsorted { FlatSet }
-import ./model { Key, Model, Removal, ascending, by_rank, keys_of_bits }
+import ./model { Change, Key, Model, Removal, ascending, by_rank, keys_of_bits }
 
 test "a set sorts its keys and drops the repeats" {
   expect FlatSet<Int>.of([3, 1, 3, 2, 1], ascending).keys == [1, 2, 3]
   expect FlatSet<Int>.of([], ascending).is_empty()
 }
 
-type Step = insert(Key) | insert_batch(List<Key>) | remove(Key) | remove_many(Removal)
+type Step =
+  | insert(Key)
+  | insert_batch(List<Key>)
+  | remove(Key)
+  | remove_many(Removal)
+  | change_keys(Change)
 
 test "a set agrees with the model after every step" (steps: List<Step>) {
   var set = FlatSet<Key>.new(), model = Model.new()
@@ -35,6 +40,10 @@ test "a set agrees with the model after every step" (steps: List<Step>) {
         }
 
         expect taken.keys == model.remove_many(removal).map(entry => entry.key)
+      }
+      :change_keys(change) => {
+        expect set.change_keys(by_rank, key => change.of(key))
+          == model.change_keys(change).map(entry => entry.key)
       }
     }
 
