@@ -319,6 +319,28 @@ pub fn FlatMap.remove_where(edit self, test: fn(K, V) -> Bool) -> ignorable Flat
   FlatMap { entries: extract.take_at(edit @entries, edit @room, accepted) }
 }
 
+// Replaces each key with what `change` makes of it, and its value goes along. It's asked exactly
+// once about each key, from the first to the last. If the new keys still strictly ascend, this
+// takes linear time and no extra memory, and otherwise they're sorted.
+//
+// If keys become the same, the first stays with the last value, as in `of`. Each of the others is
+// handed back with the value that it replaced. Ignoring them loses those values, so it takes `_ =`.
+pub fn FlatMap.change_keys(
+  edit self,
+  before: fn(K, K) -> Bool,
+  change: fn(take K) -> K,
+) -> List<Entry<K, V>> {
+  change_each(edit @entries, (take entry) => {
+    Entry { key: change(take entry.key), value: take entry.value }
+  })
+
+  repeats = sort_and_find_repeats(edit @entries, entry => entry.key, before)
+
+  // This carries the last value of each run of ties to its first key.
+  for at in reverse repeats { swap(edit @entries[at - 1].value, edit @entries[at].value) }
+  extract.take_at(edit @entries, edit @room, repeats)
+}
+
 // Returns the keys that are in both maps, copied from this one, each with what `combine` makes of
 // its two values. The cost is at most linear in the smaller map and logarithmic in the larger,
 // whichever that is.

@@ -54,3 +54,30 @@ test "a removal's test is asked once about each key, in ascending order, and eac
   expect taken.keys == answers.filter(answer => answer.1).map(answer => answer.0)
   expect set.keys == answers.filter(answer => not answer.1).map(answer => answer.0)
 }
+
+// The lists are long enough for std's other way of sorting.
+test "each key is asked about once, in order, and the answers give the map that `of` would" (
+  seed: u64,
+) {
+  var rng = random.new(seed), answers = List<Entry<Int, Int>>()
+  var set = FlatSet.of(any_keys(edit rng), ascending)
+  var map = FlatMap.of(set.keys.map(key => Entry { key, value: key }), ascending)
+  (keys, spread) = (set.keys, 1 << rng.below(20))
+  left_over = map.change_keys(ascending, key => {
+    answer = key + rng.below(spread)
+    answers.push(Entry { key: answer, value: key })
+    answer
+  })
+
+  expect answers.map(answer => answer.value) == keys
+  expect map == FlatMap.of(answers, ascending)
+  expect (map.entries + left_over).sorted_by(entry => entry.value) == answers
+
+  var asked = List<Int>()
+  set.change_keys(ascending, key => {
+    asked.push(key)
+    answers[asked.size - 1].key
+  })
+
+  expect asked == keys and set.keys == map.entries.map(entry => entry.key)
+}

@@ -1,6 +1,6 @@
 import flatsorted { Entry, FlatMap }
 import random
-import ./model { Key, Model, Removal, ascending, by_rank, join }
+import ./model { Change, Key, Model, Removal, ascending, by_rank, join }
 
 test "an empty map has nothing to find or remove" {
   var map = FlatMap<Int, Text>.new()
@@ -32,6 +32,7 @@ type Step =
   | edit_value(Key)
   | remove(Key)
   | remove_many(Removal)
+  | change_keys(Change)
 
 test "a map agrees with the model after every step" (steps: List<Step>) {
   var map = FlatMap<Key, Text>.new(), model = Model.new()
@@ -72,6 +73,9 @@ test "a map agrees with the model after every step" (steps: List<Step>) {
         }
 
         expect taken.entries == model.remove_many(removal)
+      }
+      :change_keys(change) => {
+        expect map.change_keys(by_rank, key => change.of(key)) == model.change_keys(change)
       }
     }
 

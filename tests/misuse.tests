@@ -50,6 +50,26 @@ test "a removal loses no entry, even if the comparison is sometimes or always wr
   }
 }
 
+test "a change of keys asks about each and loses none, even if the comparison is wrong" (
+  seed: u64,
+) {
+  var rng = random.new(seed), asked = List<Int>()
+  odds = 1 << rng.below(12)
+  keys = List.filled_by(rng.below(1 << rng.below(13)), i => i)
+  var map = FlatMap.of(keys.map(key => Entry { key, value: key }), (a, b) => a < b)
+  left_over = map.change_keys(
+    (a, b) => unreliable(edit rng, odds, a, b),
+    key => {
+      asked.push(key)
+      key % 1000
+    },
+  )
+
+  all = map.entries + left_over
+  expect asked == keys and all.map(entry => entry.value).sorted() == keys
+  expect all.map(entry => entry.key).sorted() == keys.map(key => key % 1000).sorted()
+}
+
 // Gives the wrong answer one time in `odds`.
 fn unreliable(edit rng: random.Rng, odds: Int, a: Int, b: Int) -> Bool {
   (a < b) != (rng.below(odds) == 0)

@@ -1,6 +1,51 @@
-// Changes of all the keys. set.tests also compares them with the model.
-import flatsorted { FlatSet }
+// Changes of all the keys. map.tests and set.tests also compare them with the model.
+import flatsorted { Entry, FlatMap, FlatSet }
 import ./model { ascending }
+
+fn new_log() -> FlatMap<Int, Text> {
+  readings = [(6, "a"), (9, "b"), (12, "c"), (15, "d")]
+  FlatMap.of(readings.map(((key, value)) => Entry<Int, Text> { key, value }), ascending)
+}
+
+fn shown(entries: [Entry<Int, Text>]) -> Text {
+  entries.map(entry => "{entry.key}={entry.value}").join(" ")
+}
+
+test "a log's times move by 3, and back again" {
+  var log = new_log(), asked = List<Int>()
+  left_over = log.change_keys(ascending, time => {
+    asked.push(time)
+    time + 3
+  })
+
+  expect asked == [6, 9, 12, 15] and left_over.is_empty()
+  expect shown(log.entries) == "9=a 12=b 15=c 18=d"
+  expect log.get(9, ascending) == "a" and log.get(6, ascending) is none
+  expect shown(log.range(12, 18, ascending)) == "12=b 15=c"
+
+  expect log.change_keys(ascending, time => time - 3).is_empty()
+  expect log == new_log()
+}
+
+test "each value goes along with its key when the order changes" {
+  var log = new_log()
+  expect log.change_keys(ascending, time => (time + 12) % 24).is_empty()
+  expect shown(log.entries) == "0=c 3=d 18=a 21=b"
+  expect log.get(18, ascending) == "a"
+
+  expect log.change_keys(ascending, time => -time).is_empty()
+  expect shown(log.entries) == "-21=b -18=a -3=d 0=c"
+}
+
+test "keys that become the same get the last value, and the other values are handed back" {
+  var log = new_log()
+  expect shown(log.change_keys(ascending, time => min(time, 9))) == "9=b 9=c"
+  expect shown(log.entries) == "6=a 9=d"
+
+  log = new_log()
+  expect shown(log.change_keys(ascending, time => time % 2)) == "0=a 1=b"
+  expect shown(log.entries) == "0=c 1=d"
+}
 
 test "a set's document numbers go up by a million" {
   var set = FlatSet<Int>.of([7, 19, 40], ascending)
@@ -29,10 +74,11 @@ test "a new key takes the old one's place even if the two tie" {
   expect set.keys == ["fog", "rain", "wind"]
 }
 
-test "an empty set stays empty, and the function is never asked" {
-  var set = FlatSet<Int>.new()
+test "an empty map and an empty set stay empty, and the function is never asked" {
+  var map = FlatMap<Int, Text>.new(), set = FlatSet<Int>.new()
+  expect map.change_keys(ascending, _ => panic("it was asked")).is_empty()
   expect set.change_keys(ascending, _ => panic("it was asked")).is_empty()
-  expect set.is_empty()
+  expect map.is_empty() and set.is_empty()
 }
 
 test "a set's new keys are sorted, and of those that become the same the first stays" {
@@ -52,4 +98,61 @@ fn without_first_letters(text: Str) -> (FlatSet<Str>, List<Str>) {
 test "a new key can borrow from the same text as the old one" {
   (set, repeats) = without_first_letters("rain fog dog")
   expect set.keys.join(" ") == "ain og" and repeats.join(" ") == "og"
+}
+
+fn translated(text: Str, words: [Str]) -> FlatMap<Str, Str> {
+  var map = FlatMap.of(text.words().map(word => Entry { key: word, value: word }), alphabetical)
+  _ = map.change_keys(alphabetical, word => words[word.size])
+  map
+}
+
+test "a new key can borrow from something else, in a map whose values are borrowed too" {
+  map = translated("a to", ["zero", "one", "deux"])
+  expect map.entries.map(entry => "{entry.key}={entry.value}") == ["deux=to", "one=a"]
+}
+
+unique type Ticket { number: Int }
+unique type Note { text: Text }
+
+fn by_number(a: Ticket, b: Ticket) -> Bool { a.number < b.number }
+
+fn shown_tickets(entries: [Entry<Ticket, Note>]) -> Text {
+  entries.map(entry => "{entry.key.number}={entry.value.text}").join(" ")
+}
+
+fn earlier(ticket: Ticket) -> Ticket { Ticket { number: ticket.number - 3 } }
+
+test "keys and values needn't be copyable" {
+  entries = new_log().entries.map(entry => {
+    Entry { key: Ticket { number: entry.key }, value: Note { text: entry.value } }
+  })
+
+  var log = FlatMap.of(entries, by_number), asked = List<Int>()
+  left_over = log.change_keys(by_number, ticket => {
+    asked.push(ticket.number)
+    Ticket { number: ticket.number + 3 }
+  })
+
+  expect asked == [6, 9, 12, 15] and left_over.is_empty()
+  expect shown_tickets(log.entries) == "9=a 12=b 15=c 18=d"
+  expect log.get(Ticket { number: 9 }, by_number)?.text == "a"
+  expect log.get(Ticket { number: 6 }, by_number) is none
+  expect shown_tickets(log.range(Ticket { number: 12 }, Ticket { number: 18 }, by_number))
+    == "12=b 15=c"
+
+  expect log.change_keys(by_number, earlier).is_empty()
+  expect shown_tickets(log.entries) == shown(new_log().entries)
+
+  replaced = log.change_keys(by_number, ticket => Ticket { number: ticket.number % 2 })
+  expect shown_tickets(replaced) == "0=a 1=b" and shown_tickets(log.entries) == "0=c 1=d"
+}
+
+test "a key that can't be copied can be edited and given back" {
+  var set = FlatSet.of([Ticket { number: 6 }, Ticket { number: 9 }], by_number)
+  repeats = set.change_keys(by_number, (take ticket) => {
+    ticket.number += 3
+    ticket
+  })
+
+  expect set.keys.map(ticket => ticket.number) == [9, 12] and repeats.is_empty()
 }
