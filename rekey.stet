@@ -7,11 +7,13 @@ part of flatsorted
 // `change` has to own the item, since what it made from a borrowed one could point into that. An
 // item can only be lifted out if another is put in its place, so the last one stands in for it.
 fn change_each<T>(edit items: List<T>, change: fn(take T) -> T) {
-  for at in 0..items.size {
-    item = items.swap_remove(at)
-    items.push(change(item))
-    items.swap(at, items.size - 1)
+  var last = items.pop() else return
+  for edit item in items {
+    changed = change(replace(edit item, last))
+    last = replace(edit item, changed)
   }
+
+  items.push(change(last))
 }
 
 // Sorts the items, unless their keys strictly ascend already. Returns the positions of those that

@@ -1,6 +1,7 @@
 #!/bin/sh
 # Checks that a batch moves the entries from its lowest new key on in one pass, and no others, and
-# that a removal does the same from the lowest key that it takes out.
+# that a removal does the same from the lowest key that it takes out. A change of keys that keeps
+# their order takes a fixed amount of work for each.
 # A test can't see a move, so this uses the work that `stet eval` counts, which repeats exactly.
 set -e
 
@@ -55,3 +56,6 @@ check_removal "keys near the end"                797000       2     500    1500
 check_removal "the last key"                     799998       1       1       1
 check_removal "an absent key at the front"            1       1       1       0
 check_removal "absent keys ahead of the rest"     -1000       1    1000       0
+
+# Changing a key and comparing it with the next takes 16 units.
+check_run "every key moves up" run_change 3600 400000 $((24 * 400000))

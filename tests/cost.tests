@@ -193,3 +193,35 @@ test "removing a range takes one binary search for each end" {
   map.remove_from(19_000, (a, b) => counter.before(a, b))
   expect counter.calls <= 12 * halvings(20_000)
 }
+
+test "10 million times move by an hour, with one comparison each and no memory" {
+  var map = FlatMap.of(entries_of(multiples(10_000_000, 1).keys), ascending), counter = Counter {}
+  bytes = sim.bytes_allocated(() => {
+    _ = map.change_keys((a, b) => counter.before(a, b), time => time + 3600)
+  })
+
+  expect bytes == 0 and counter.calls < 10_000_000
+  expect map.entries[0].key == 3600 and map.entries.last()?.key == 10_003_599
+  expect map.get(86_400, ascending) == 82_800
+  expect map.remove_before(86_400, ascending).size() == 82_800
+  expect map.size() == 9_917_200
+}
+
+test "a set's keys move as cheaply" {
+  var set = multiples(20_000, 1), counter = Counter {}
+  bytes = sim.bytes_allocated(() => {
+    set.change_keys((a, b) => counter.before(a, b), time => time + 3600)
+  })
+
+  expect bytes == 0 and counter.calls < 20_000
+}
+
+test "new keys that are out of order cost their sort, and two looks at each" {
+  var rng = random.new(1), set = multiples(5000, 1)
+  limit = each(10, 5000, 1_000_000_000)
+  keys = List.filled_by(5000, _ => rng.below(limit))
+  var sorting = Counter {}, changing = Counter {}, sorted = copy keys
+  sorted.sort_with((a, b) => sorting.before(a, b))
+  set.change_keys((a, b) => changing.before(a, b), key => keys[key])
+  expect changing.calls <= sorting.calls + 2 * 5000
+}

@@ -177,6 +177,26 @@ test "once room has been given back, keys come and go without moving the rest to
   }
 }
 
+test "when keys become the same, what stays and what's handed back keep little spare room" {
+  kept = each(1, 5, 600, 995)
+  expect_little_spare_room(8 * kept, 8000, () => {
+    var set = set_below(1000)
+    set.change_keys(ascending, key => key % kept)
+    set
+  })
+
+  expect_little_spare_room(16 * kept, 16_000, () => {
+    var map = map_below(1000)
+    _ = map.change_keys(ascending, key => key % kept)
+    map
+  })
+
+  expect_little_spare_room(16 * (1000 - kept), 16_000, () => {
+    var map = map_below(1000)
+    map.change_keys(ascending, key => key % kept)
+  })
+}
+
 test "maps and sets are equal by their entries, whatever room they have" {
   var set = set_below(10), map = map_below(10)
   set.remove(9, ascending)

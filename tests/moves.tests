@@ -49,3 +49,12 @@ fn run_removal(kind: Kind, first: Int, step: Int, count: Int, is_removed: Bool) 
 test "only the even keys are there to remove" {
   expect run_removal(each(Kind.all), 0, 1, 5, is_removed: true) == 3
 }
+
+// The same for moving every key up by `step`, and returns the first one.
+fn run_change(step: Int, is_changed: Bool) -> Int {
+  var map = FlatMap.of(entries(0, 2, size), ascending)
+  if is_changed { _ = map.change_keys(ascending, key => key + step) }
+  map.entries[0].key
+}
+
+test "the first key moves up" { expect run_change(3600, is_changed: true) == 3600 }
