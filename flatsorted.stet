@@ -15,7 +15,9 @@ import ./algorithms/one_by_one {
   adds_their_keys, can_insert, folded, inserts_between, keeps_ascending_batch, one_by_one,
 }
 import ./algorithms/order { ascends, has_key, is_order, ties }
-import ./algorithms/positions { are_positions, copy_except, marks, positions_where, splits_by_test }
+import ./algorithms/positions {
+  are_positions, copy_except, marks, others, positions_where, splits_by_test,
+}
 import ./algorithms/room { Room }
 import ./algorithms/search
 import ./algorithms/shift { Arrival, admit, are_in_order, woven }

@@ -191,6 +191,16 @@ pub fn remove_accepted_keys(edit set: FlatSet<Key>, accepted: [Key]) -> FlatSet<
   set.remove_where(key => accepted.has(key))
 }
 
+// `changes` stands for any function of the keys, and `pairs` again for any comparison.
+pub fn use_changes(edit set: FlatSet<Key>, changes: [(Key, Key)], pairs: [(Key, Key)]) {
+  set.change_keys(by_rank, key => new_key(changes, key))
+  set.change_keys((x, y) => pairs.has((x, y)), key => new_key(changes, key))
+}
+
+fn new_key(changes: [(Key, Key)], key: Key) -> Key {
+  changes.first_where(change => change.0 == key)?.1 else key
+}
+
 // Removing each key in turn leaves what `remove_batch` claims to.
 pub fn remove_entries_in_turn(edit map: FlatMap<Key, Int>, batch: [Key]) {
   spec is_valid = (old map).is_ascending(by_rank)

@@ -254,8 +254,21 @@ pub fn FlatSet.change_keys(
   before: fn(K, K) -> Bool,
   change: fn(take K) -> K,
 ) -> ignorable List<K> {
+  spec changed = (old @keys).map(key => change(key))
+
+  claim is_permutation(@keys + result, changed)
+  claim if is_order(before) {
+    @is_ascending(before) and every probe: K {
+      identical(
+        @keys.first_where(key => ties(key, probe, before)),
+        changed.first_where(key => ties(key, probe, before)),
+      )
+    }
+  }
+
   change_each(edit @keys, change)
   repeats = sort_and_find_repeats(edit @keys, key => key, before)
+  proof if is_order(before) { drops_repeats(@keys, repeats, key => key, before) }
   extract.take_at(edit @keys, edit @room, repeats)
 }
 
