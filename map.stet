@@ -330,15 +330,39 @@ pub fn FlatMap.change_keys(
   before: fn(K, K) -> Bool,
   change: fn(take K) -> K,
 ) -> List<Entry<K, V>> {
+  spec changed = (old @entries).map(entry => Entry { key: change(entry.key), value: entry.value })
+
+  claim is_permutation((@entries + result).map(entry => entry.key), changed.map(entry => entry.key))
+  claim is_permutation(
+    (@entries + result).map(entry => entry.value),
+    changed.map(entry => entry.value),
+  )
+  claim if is_order(before) { @is_ascending(before) }
+  claim if is_order(before) { has_first_keys_and_last_values(@entries, changed, before) }
+  claim if is_order(before) { has_each_value(@entries + result, changed, before) }
+
   change_each(edit @entries, (take entry) => {
     Entry { key: change(take entry.key), value: take entry.value }
   })
 
+  prove identical(@entries, changed)
   repeats = sort_and_find_repeats(edit @entries, entry => entry.key, before)
+  spec sorted = @entries
+  carry_last_values(edit @entries, repeats, before)
+  spec carried = @entries
+  proof if is_order(before) { drops_repeats(@entries, repeats, entry => entry.key, before) }
+  left_over = extract.take_at(edit @entries, edit @room, repeats)
+  proof {
+    permutation_map(sorted, changed, entry => entry.key)
+    permutation_map(sorted, changed, entry => entry.value)
+    permutation_map(@entries + left_over, carried, entry => entry.key)
+    permutation_map(@entries + left_over, carried, entry => entry.value)
+    permutation_has_same_items(sorted, changed)
+    permutation_has_same_items(@entries + left_over, carried)
+  }
 
-  // This carries the last value of each run of ties to its first key.
-  for at in reverse repeats { swap(edit @entries[at - 1].value, edit @entries[at].value) }
-  extract.take_at(edit @entries, edit @room, repeats)
+  prove if is_order(before) { has_each_value(carried, changed, before) }
+  left_over
 }
 
 // Returns the keys that are in both maps, copied from this one, each with what `combine` makes of

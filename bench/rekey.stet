@@ -16,9 +16,10 @@ fn report(name: Str, change: fn(Int) -> Int) {
   Console.print("{name}: {log.size()} stay, {left_over.size} handed back")
 }
 
+// In this project, `must not panic` covers these closures too. None of them really wraps.
 fn main() {
-  report("an hour later", time => time + 3600)
-  report("reversed", time => -time)
-  report("shuffled", time => time * 3_141_593 % size)
+  report("an hour later", time => time +% 3600)
+  report("reversed", time => 0 -% time)
+  report("shuffled", time => (time *% 3_141_593) % size)
   report("to the minute", time => time / 60)
 }
