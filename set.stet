@@ -267,6 +267,7 @@ pub fn FlatSet.change_keys(
   }
 
   change_each(edit @keys, change)
+  prove identical(@keys, changed)
   repeats = sort_and_find_repeats(edit @keys, key => key, before)
   proof if is_order(before) { drops_repeats(@keys, repeats, key => key, before) }
   extract.take_at(edit @keys, edit @room, repeats)

@@ -49,6 +49,10 @@ fn weather() {
   readings.remove_where((_, degrees) => degrees > 60.0)
   archive = readings.remove_before(12, ascending)
   Console.print("{archive.size()} archived, {readings.size()} left")
+
+  // The clock was an hour slow. No two hours become the same, so nothing is handed back.
+  _ = readings.change_keys(ascending, hour => (hour.floor_mod(24) + 1) % 24)
+  for reading in readings.entries { Console.print("{reading.value} degrees at {reading.key}:00") }
 }
 
 fn main() {

@@ -10,5 +10,6 @@ test "the demo finds the documents and the morning's readings" {
     "9:00 was 4.5 degrees",
     "12:00 was 8.5 degrees",
     "2 archived, 1 left",
+    "8.5 degrees at 13:00",
   ]
 }

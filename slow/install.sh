@@ -45,3 +45,33 @@ asked about 1
 asked about 2
 equal: true
 END
+
+# A user's function for the keys may overflow, which the package's `must not panic` has to allow.
+cat > main.stet <<'END'
+import local/flatsorted { Entry, FlatMap, FlatSet }
+
+fn main() {
+  times = Env.args().filter_map(arg => arg.to_int())
+  var log = FlatMap.of(times.map(key => Entry { key, value: "at {key}" }), (a, b) => a < b)
+  _ = log.change_keys((a, b) => a < b, time => time + 3600)
+  Console.print(log.entries.map(entry => "{entry.key} was {entry.value}").join(", "))
+
+  var set = FlatSet.of(times, (a, b) => a < b)
+  set.change_keys((a, b) => a < b, time => {
+    Console.print("asked about {time}")
+    -time
+  })
+
+  Console.print("{set.keys}")
+}
+END
+
+stet prove main.stet
+stet build main.stet -o main
+./main 9 6 > answers
+diff - answers <<'END'
+3606 was at 6, 3609 was at 9
+asked about 6
+asked about 9
+[-9, -6]
+END
