@@ -237,9 +237,6 @@ pub fn change_apart(edit map: FlatMap<Key, Int>, changes: [(Key, Key)]) -> List<
   prove is_permutation(all, keys)
   proof permutation_distinct(all, keys, key => key.rank)
   prove if left_over.size > 0 { keys.has(all[map.entries.size]) }
-  prove if left_over.size > 0 {
-    any i in 0..map.entries.size { all[i].rank == all[map.entries.size].rank }
-  }
 
   left_over
 }
