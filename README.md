@@ -1,5 +1,5 @@
 # flatsorted
-Sorted maps and sets held in one contiguous array, for data that's read far more often than it changes. They have batch insertion, range slices, removal of many keys at once, and a galloping intersection and difference that stay cheap when one side is much larger.
+Sorted maps and sets held in one contiguous array, for data that's read far more often than it changes. They have batch insertion, range slices, removal of many keys at once, a change of all the keys in place, and a galloping intersection and difference that stay cheap when one side is much larger.
 
 Add the package with `stet add PATH/TO/THIS/FOLDER local/flatsorted`, and then:
 
@@ -28,6 +28,10 @@ fn main() {
   // Archive the morning's readings.
   archive = readings.remove_before(12, ascending)
   Console.print("{archive.size()} archived, {readings.size()} left")  // 2 archived, 1 left
+
+  // The clock was an hour slow. No two times become the same, so nothing is handed back.
+  _ = readings.change_keys(ascending, hour => hour + 1)
+  Console.print("{readings.has(16, ascending)}")  // true
 }
 ```
 demo/main.stet is a longer example.
@@ -58,6 +62,7 @@ Here n is the size of the map or set, or of the larger side, and m is that of th
 | `remove_before(high)`, `remove_from(low)` | Take out everything strictly before a key, or from a key on | log n, and one pass |
 | `remove_batch(keys)` | Takes out these keys, which may be in any order, repeat or be absent | m log m + m log(1 + n/m), and one pass |
 | `remove_where(test)` | Takes out what `test(key, value)` accepts, or on a set `test(key)`. It's asked once about each entry, in ascending order | n |
+| `change_keys(change)` | Replaces each key with `change(key)`, and a map's values go along. It's asked once about each key, from the first to the last | n, and a sort unless the new keys strictly ascend |
 | `intersection(other)` | The keys that are in both. On a map it takes a function that makes one value of the two | m log(1 + n/m) |
 | `map.restricted_to(set)` | The entries whose keys are in the set | m log(1 + n/m) |
 | `map_common(other, make)`, `map.map_common_with_set(set, make)` | A list of what `make` returns for each pair that matches. Unlike the two above, they don't need copyable keys | m log(1 + n/m) |
@@ -68,6 +73,8 @@ Here n is the size of the map or set, or of the larger side, and m is that of th
 - **An intersection** costs the same whichever side comes first, and its keys are copied from the first.
 - **A batch** only moves the entries from its lowest new key on, so it's cheap to append later keys or to change the values of keys that are there. It works in place, with temporary memory in proportion to the batch. As with any list, new keys now and then make the array outgrow its room and move as a whole. The room that it keeps goes by the number of keys, however often the batch repeats them.
 - **A removal by range, batch or test** hands back the stored keys and values that it took out, as a new map or set, which you may ignore. It only moves the entries from the lowest key that it takes out on, with temporary memory in proportion to the batch or to what it takes. If that leaves at most half of the most keys that there have been since room was last given back, it gives the spare room back, which moves the rest. `remove` keeps its room, and so does a removal that finds nothing.
+- **`change_keys`** needs no extra memory if the new keys still strictly ascend, as when times all move by an hour. Otherwise it sorts them, with temporary memory in proportion to the whole map or set. The function is given the old key to keep, so it can also edit that and give it back, as in `(take key) => { … }`.
+- **If `change_keys` makes keys the same,** they count as a repeated key: the first stays, with the last value, just as `of` would have it. It returns a list of the others in ascending order, on a map each with the value that it replaced. So rounding 6=a, 9=b, 12=c down to tens leaves 0=b, 10=c and hands back 0=a. Those values would otherwise be lost, so on a map you have to use the list or write `_ =`. Spare room is given back as for a removal.
 - **`==`** compares two maps' entries, or two sets' keys. To use a whole map or set as a key of std's `Map` or `Set`, use its `entries` or `keys`.
 
 ## Speed
@@ -101,6 +108,15 @@ bench/removal.stet times removals from a map of 10 million entries, and differen
 | Removes a shuffled batch of 5 million. Most of that is the sort, which is slower than `insert_batch`'s because the keys are only borrowed | 1.7 s |
 | Takes 3.9 million keys minus 2.2 million, whose intersection takes 23 ms | 38 ms |
 
+bench/rekey.stet times `change_keys` on a map of 10 million entries:
+
+| The new keys | Time |
+|-|-:|
+| Are an hour later | 50 ms |
+| Are in reverse order | 95 ms |
+| Are rounded to the minute, so that 59 in 60 are handed back | 220 ms |
+| Are shuffled | 800 ms |
+
 ## What's proved
 The package's own code never panics, and a batch's merge, an intersection and a removal's closing of its gaps always end. Except where it says otherwise, the rest is for calls that return, with a valid comparison that's the same in every call, and closures that have no side effects. It's proved for lists of any length, whose keys are compared by a rank and may tie (proved.stet), and not for every type at once.
 - The keys are strictly ascending in a map or a set that's new or comes from `of`. If they are, they still are after an insertion, a removal or a batch, and so are those of an intersection, a difference and what a removal hands back.
@@ -113,15 +129,18 @@ The package's own code never panics, and a batch's merge, an intersection and a 
 - A removal by range, batch or test hands back exactly the stored entries that were asked for, and leaves exactly the others, all unchanged. `remove_batch` leaves what calling `remove` on each key would.
 - Even if the comparison isn't valid, or isn't the one that built the map or set, each entry is afterward either still there or handed back, and never both.
 - `difference` has exactly the first side's entries whose keys aren't in the second, which are those that an intersection leaves out.
+- After `change_keys` the keys are strictly ascending, whatever its function does, and they're just the new keys. Of those that tie, the first stays, with the last value. So looking up an entry's new key finds its value, unless a later entry got that key too, and then the value is handed back under a key that ties with it. A map hands nothing back if no two keys become the same.
+- Even if the comparison isn't valid, each new key and each value is afterward either there or handed back, and never both. And a function that keeps a list of what it's asked gets each stored key once, from the first to the last, and no other.
 
 `stet add` proves again that the package never panics, which takes a few minutes the first time.
 
 ## What's only tested
-- The costs. Tests count the comparisons of lookups, ranges, batches, removals, intersections and differences. Lookups and ranges go up to 2 million keys, and intersections to 70,000 on the smaller side. test/moves.sh limits the work of a batch or a removal, so that it can't shift the array once for each key, or move entries ahead of the lowest that it adds or takes out. test/intersection_work.sh limits that of an intersection, and of a small side minus a large one, so that they can't copy or walk the larger side.
+- The costs. Tests count the comparisons of lookups, ranges, batches, removals, changes of keys, intersections and differences. Lookups and ranges go up to 2 million keys, and intersections to 70,000 on the smaller side. test/moves.sh limits the work of a batch or a removal, so that it can't shift the array once for each key, or move entries ahead of the lowest that it adds or takes out. It also keeps the work of moving every key up linear. test/intersection_work.sh limits that of an intersection, and of a small side minus a large one, so that they can't copy or walk the larger side.
 - The memory that a batch, a removal, an intersection or a difference leaves behind, and that `==` ignores spare room.
+- That `change_keys` allocates nothing if the keys keep their order, the memory that it leaves behind if they become the same, and the order of what it hands back.
 - That `remove_where` asks about each entry once, in ascending order.
 - Other functions for `combine` and `make`. They run the code that's proved above.
-- Closures that have side effects, and keys and values that are borrowed or can't be copied.
+- Other closures that have side effects, and keys and values that are borrowed or can't be copied.
 - That inserting a batch loses no values even if the comparison isn't valid.
 
-test/answers.sh also checks the answers of bench/load.stet, bench/odd.stet and bench/removal.stet at full size. slow/install.sh adds the package to a new project and builds with it. `stet test` doesn't run that one, so run it from this folder after changing a claim.
+test/answers.sh also checks the answers of bench/load.stet, bench/odd.stet and bench/removal.stet at full size, and test/rekey.sh those of bench/rekey.stet. slow/install.sh adds the package to a new project and builds with it. `stet test` doesn't run that one, so run it from this folder after changing a claim.
