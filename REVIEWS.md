@@ -1,0 +1,35 @@
+# Reviews
+
+## 2027-01-07, at a8d16d4
+One small bug, a kind of type that's refused. No wrong answer, lost data, panic or slow case was found with a valid comparison.
+
+### Bug: a key or a value can't be of a `must finish` type
+```stet
+import local/flatsorted { Entry, FlatMap }
+
+unique type Hold { car: Int } must finish
+
+fn shift(edit holds: FlatMap<Int, Hold>) -> List<Entry<Int, Hold>> {
+  holds.change_keys((a, b) => a < b, time => time + 3600)
+}
+
+fn main() {}
+```
+- **The right answer:** it builds. SPEC.md says "Users bring any key and value types", and README.md that they "can be of any type, including … those that can't be copied". The ticket says the same of `change_keys`. Nothing here drops a Hold, and std's `List<Hold>` and `Map<Int, Hold>` both work.
+- **What it did:** `stet build` fails with `unmet-trait: A type argument of FlatMap<Int, Hold> contains a value that must be finished`. `Entry<Int, Hold>` and `FlatSet<Hold>` are refused in the same way. It shows at build time, so no data is at risk. If the owner doesn't need such types, README.md should name the exception.
+
+### For the owner to decide
+These are all as README.md or NOTES.md says, but could hurt a user.
+1. **When two keys become the same, a lookup finds another entry's value,** against the ticket's "must hold" 2. Setting the clock back by 3 from 12 on turns 6=a, 9=b, 12=c, 15=d into 6=a, 9=c, 12=d, and hands back 9=b. The old keys are gone, so the result doesn't say how to undo it. README.md's example writes `_ =`, and a caller who copies that loses b without a word. This is the open question in NOTES.md.
+2. **On a set, that loss doesn't even take `_ =`.** A set of the records (10, "x") and (11, "y"), ordered by their numbers, keeps only (1, "x") once those are divided by 10. Ignoring what's handed back builds with no warning.
+3. **A NaN key puts values under the wrong keys,** if floats are compared by `<`. Taking the square roots of the keys of -1=a, 4=b, 9=c leaves NaN=b, 3=c and hands back 2=a. A batch of NaN=n turns 1=a, 4=b into 1=a, 4=n, and b is lost.
+4. **Keys that change their order can cost a second copy of the map.** Swapping each key with its neighbor allocated 16 MB for a 16 MB map, where adding 3,600 allocated nothing. Making all the keys of a 160 MB map the same peaked at 393 MB.
+
+### What was tried
+All of it was from a new project, after `stet add`.
+- 60,000 random steps against a plain model, on maps and sets with Text values and keys that tie, in batches of up to half a million. They mixed batches, removals, intersections, differences and nine ways of changing the keys, and checked what was asked and what was handed back, in order.
+- The ticket's case 6 (54 ms, and the right answers), and eight ways of upsetting the order of 10 million keys (at most 0.35 s). README.md's example prints what it says.
+- `change_keys` on times, floats, tuples, optionals, ranged Ints, and borrowed text, slices and records. Values were sets, nested FlatSets, open files, 64 KB arrays, and a type with a cleanup, which ran once for each.
+- Functions that count, read a file or panic. One that fails, reads the set that's being changed, or gives a key that would dangle is refused at build time.
+- A caller under `must not panic`, and one with a claim of its own about `change_keys`. Both prove.
+- 400 intersections in both orders, with clustered and spread keys, of up to 2 million. None took more than 6 m log2(1 + n/m) comparisons.
