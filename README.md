@@ -118,7 +118,11 @@ bench/rekey.stet times `change_keys` on a map of 10 million entries:
 | Are shuffled | 800 ms |
 
 ## What's proved
-The package's own code never panics, and a batch's merge, an intersection and a removal's closing of its gaps always end. Except where it says otherwise, the rest is for calls that return, with a valid comparison that's the same in every call, and closures that have no side effects. It's proved for lists of any length, whose keys are compared by a rank and may tie (proved.stet), and not for every type at once.
+The package's own code never panics, and a batch's merge, an intersection and a removal's closing of its gaps always end.
+
+The proofs hold for maps and sets of any size, but not for every type at once. proved.stet uses one sample type of key, in which two keys can differ and still tie, or count as the same. The rules below are about calls that return, and unless a rule says otherwise, the functions that you pass must have no side effects.
+
+With a valid comparison that's the same in every call:
 - The keys are strictly ascending in a map or a set that's new or comes from `of`. If they are, they still are after an insertion, a removal or a batch, and so are those of an intersection, a difference and what a removal hands back.
 - A lookup finds what a search from the start would, and a range has exactly the entries between its ends.
 - `insert` and `remove` do what they say to their key, and leave every other key as it was. Assigning through `get` changes that key's value, and nothing else.
@@ -127,10 +131,14 @@ The package's own code never panics, and a batch's merge, an intersection and a 
 - `intersection` and `restricted_to` have exactly the keys that are on both sides, as the first side has them, with the right values. For two maps, that's with one sample function for making the values.
 - With a `make` that returns both of its arguments, `map_common` and `map_common_with_set` give exactly the pairs that match, in order.
 - A removal by range, batch or test hands back exactly the stored entries that were asked for, and leaves exactly the others, all unchanged. `remove_batch` leaves what calling `remove` on each key would.
-- Even if the comparison isn't valid, or isn't the one that built the map or set, each entry is afterward either still there or handed back, and never both.
 - `difference` has exactly the first side's entries whose keys aren't in the second, which are those that an intersection leaves out.
-- After `change_keys` the keys are strictly ascending, whatever its function does, and they're just the new keys. Of those that tie, the first stays, with the last value. So looking up an entry's new key finds its value, unless a later entry got that key too, and then the value is handed back under a key that ties with it. A map hands nothing back if no two keys become the same.
-- Even if the comparison isn't valid, each new key and each value is afterward either there or handed back, and never both. And a function that keeps a list of what it's asked gets each stored key once, from the first to the last, and no other.
+- After `change_keys` the keys are just the new ones, and strictly ascend even if its function upset their order. If some become the same, the first stays, with the last value.
+- Looking up an entry's new key then finds its value, unless a later entry got the same key. In that case the value is handed back with that key. A map hands nothing back if no two keys become the same.
+
+Even with a comparison that isn't valid, or isn't the one that built the map or set:
+- After a removal by range, batch or test, each entry is either still there or handed back, and never both.
+- After `change_keys`, so is each new key and each value, though a value may then be with another entry's key.
+- `change_keys` asks about each stored key once, from the first to the last, and about no other. That's proved with a function whose one side effect is to list what it's asked.
 
 `stet add` proves again that the package never panics, which takes a few minutes the first time.
 
@@ -140,7 +148,7 @@ The package's own code never panics, and a batch's merge, an intersection and a 
 - That `change_keys` allocates nothing if the keys keep their order, the memory that it leaves behind if they become the same, and the order of what it hands back.
 - That `remove_where` asks about each entry once, in ascending order.
 - Other functions for `combine` and `make`. They run the code that's proved above.
-- Other closures that have side effects, and keys and values that are borrowed or can't be copied.
-- That inserting a batch loses no values even if the comparison isn't valid.
+- Other functions that have side effects, such as one that takes new keys from a counter, and keys and values that are borrowed or can't be copied.
+- That `insert_batch_with` stores each value or gives it to `combine`, even if the comparison isn't valid. `insert` and `insert_batch` may then overwrite another key's value.
 
 test/answers.sh also checks the answers of bench/load.stet, bench/odd.stet and bench/removal.stet at full size, and test/rekey.sh those of bench/rekey.stet. slow/install.sh adds the package to a new project and builds with it. `stet test` doesn't run that one, so run it from this folder after changing a claim.
