@@ -87,6 +87,23 @@ test "a set's new keys are sorted, and of those that become the same the first s
   expect set.keys == ["FOG", "rain", "wind"]
 }
 
+data Record { number: Int, name: Text }
+
+fn by_record_number(a: Record, b: Record) -> Bool { a.number < b.number }
+
+fn records(pairs: [(Int, Str)]) -> List<Record> {
+  pairs.map(((number, name)) => Record { number, name })
+}
+
+// test/refused.sh checks that this result can't be ignored.
+test "a set hands back a record whose number has become another's" {
+  var set = FlatSet.of(records([(10, "x"), (11, "y"), (25, "z")]), by_record_number)
+  left_over =
+    set.change_keys(by_record_number, record => { Record { ..record, number: record.number / 10 } })
+
+  expect set.keys == records([(1, "x"), (2, "z")]) and left_over == records([(1, "y")])
+}
+
 fn alphabetical(a: Str, b: Str) -> Bool { a < b }
 
 fn without_first_letters(text: Str) -> (FlatSet<Str>, List<Str>) {
