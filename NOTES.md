@@ -1,7 +1,7 @@
 # Notes
 
 ## Open questions about the spec
-- What should `change_keys` do when two keys become the same key, as when times are rounded to the hour? The ticket says that each new key finds its old value, but a key can't be there twice (rule 2), and we kept that rule. Nor can the call refuse and leave the map as it was, since that would take a second copy of the keys. So it treats them as any repeated key: the first key stays, with the last value. The keys and values that are left over are handed back, so none is lost.
+None.
 
 ## Rules that must always hold
 1. A wrong or changed comparison isn't checked, and may give wrong answers. But it never causes a panic, a removal still loses no entry, and `change_keys` no key or value.
@@ -21,6 +21,7 @@ The rest are for a valid comparison that's the same in every call.
 12. `change_keys` asks its function exactly once about each key that I had, from the first to the last, and about no other. That holds for any comparison.
 13. After `change_keys`, looking up an entry's new key finds the value that it had before, unchanged. The one exception is a value whose new key is also that of a later entry, and that value is handed back.
 14. If the new keys still strictly ascend, `change_keys` takes linear time and no extra memory. Otherwise it also costs a sort.
+15. A change of keys never drops something that I stored unless I say so. When keys become the same, the first stays with the last value, and I have to use or discard the others that are handed back.
 
 ## Other rules
 - `insert_batch_with` calls `combine` in order of key, and for each key in the batch's order. Only a `combine` with side effects can tell that from one-by-one insertion.

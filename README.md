@@ -74,7 +74,7 @@ Here n is the size of the map or set, or of the larger side, and m is that of th
 - **A batch** only moves the entries from its lowest new key on, so it's cheap to append later keys or to change the values of keys that are there. It works in place, with temporary memory in proportion to the batch. As with any list, new keys now and then make the array outgrow its room and move as a whole. The room that it keeps goes by the number of keys, however often the batch repeats them.
 - **A removal by range, batch or test** hands back the stored keys and values that it took out, as a new map or set, which you may ignore. It only moves the entries from the lowest key that it takes out on, with temporary memory in proportion to the batch or to what it takes. If that leaves at most half of the most keys that there have been since room was last given back, it gives the spare room back, which moves the rest. `remove` keeps its room, and so does a removal that finds nothing.
 - **`change_keys`** needs no extra memory if the new keys still strictly ascend, as when times all move by an hour. Otherwise it sorts them, with temporary memory in proportion to the whole map or set. The function is given the old key to keep, so it can also edit that and give it back, as in `(take key) => { … }`.
-- **If `change_keys` makes keys the same,** they count as a repeated key: the first stays, with the last value, just as `of` would have it. It returns a list of the others in ascending order, on a map each with the value that it replaced. So rounding 6=a, 9=b, 12=c down to tens leaves 0=b, 10=c and hands back 0=a. Those values would otherwise be lost, so on a map you have to use the list or write `_ =`. Spare room is given back as for a removal.
+- **If `change_keys` makes keys the same,** they count as a repeated key: the first stays, with the last value, just as `of` would have it. It returns a list of the others in ascending order, on a map each with the value that it replaced. So rounding 6=a, 9=b, 12=c down to tens leaves 0=b, 10=c and hands back 0=a. Those keys and values would otherwise be lost, so you have to use the list or write `_ =`, on a set as on a map. Spare room is given back as for a removal.
 - **`==`** compares two maps' entries, or two sets' keys. To use a whole map or set as a key of std's `Map` or `Set`, use its `entries` or `keys`.
 
 ## Speed

@@ -200,8 +200,8 @@ pub fn use_changes(
 ) {
   _ = map.change_keys(by_rank, key => new_key(changes, key))
   _ = map.change_keys((x, y) => pairs.has((x, y)), key => new_key(changes, key))
-  set.change_keys(by_rank, key => new_key(changes, key))
-  set.change_keys((x, y) => pairs.has((x, y)), key => new_key(changes, key))
+  _ = set.change_keys(by_rank, key => new_key(changes, key))
+  _ = set.change_keys((x, y) => pairs.has((x, y)), key => new_key(changes, key))
 }
 
 // No write is lost. An entry's value is found under its new key, unless a later entry got that key
@@ -269,7 +269,7 @@ pub fn asked_of_set(
   claim result == (old set).keys
 
   var asked = List<Key>()
-  set.change_keys(
+  _ = set.change_keys(
     (x, y) => pairs.has((x, y)),
     key => {
       asked.push(key)

@@ -248,12 +248,12 @@ pub fn FlatSet.remove_where(edit self, test: fn(K) -> Bool) -> ignorable FlatSet
 // Replaces each key with what `change` makes of it. It's asked exactly once about each, from the
 // first to the last. If the new keys still strictly ascend, this takes linear time and no extra
 // memory, and otherwise they're sorted. Of keys that become the same, the first stays, and the
-// others are handed back.
+// others are handed back. Ignoring them loses those keys, so it takes `_ =`.
 pub fn FlatSet.change_keys(
   edit self,
   before: fn(K, K) -> Bool,
   change: fn(take K) -> K,
-) -> ignorable List<K> {
+) -> List<K> {
   spec changed = (old @keys).map(key => change(key))
 
   claim is_permutation(@keys + result, changed)

@@ -57,7 +57,7 @@ fn main() {
   Console.print(log.entries.map(entry => "{entry.key} was {entry.value}").join(", "))
 
   var set = FlatSet.of(times, (a, b) => a < b)
-  set.change_keys((a, b) => a < b, time => {
+  _ = set.change_keys((a, b) => a < b, time => {
     Console.print("asked about {time}")
     -time
   })

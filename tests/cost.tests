@@ -210,7 +210,7 @@ test "10 million times move by an hour, with one comparison each and no memory" 
 test "a set's keys move as cheaply" {
   var set = multiples(20_000, 1), counter = Counter {}
   bytes = sim.bytes_allocated(() => {
-    set.change_keys((a, b) => counter.before(a, b), time => time + 3600)
+    _ = set.change_keys((a, b) => counter.before(a, b), time => time + 3600)
   })
 
   expect bytes == 0 and counter.calls < 20_000
@@ -222,6 +222,6 @@ test "new keys that are out of order cost their sort, and two looks at each" {
   keys = List.filled_by(5000, _ => rng.below(limit))
   var sorting = Counter {}, changing = Counter {}, sorted = copy keys
   sorted.sort_with((a, b) => sorting.before(a, b))
-  set.change_keys((a, b) => changing.before(a, b), key => keys[key])
+  _ = set.change_keys((a, b) => changing.before(a, b), key => keys[key])
   expect changing.calls <= sorting.calls + 2 * 5000
 }

@@ -74,7 +74,7 @@ test "each key is asked about once, in order, and the answers give the map that 
   expect (map.entries + left_over).sorted_by(entry => entry.value) == answers
 
   var asked = List<Int>()
-  set.change_keys(ascending, key => {
+  _ = set.change_keys(ascending, key => {
     asked.push(key)
     answers[asked.size - 1].key
   })

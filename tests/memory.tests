@@ -181,7 +181,7 @@ test "when keys become the same, what stays and what's handed back keep little s
   kept = each(1, 5, 600, 995)
   expect_little_spare_room(8 * kept, 8000, () => {
     var set = set_below(1000)
-    set.change_keys(ascending, key => key % kept)
+    _ = set.change_keys(ascending, key => key % kept)
     set
   })
 

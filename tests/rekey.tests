@@ -49,7 +49,7 @@ test "keys that become the same get the last value, and the other values are han
 
 test "a set's document numbers go up by a million" {
   var set = FlatSet<Int>.of([7, 19, 40], ascending)
-  set.change_keys(ascending, number => number + 1_000_000)
+  _ = set.change_keys(ascending, number => number + 1_000_000)
   expect set.keys == [1_000_007, 1_000_019, 1_000_040]
   expect set.intersection(FlatSet.of([19, 1_000_019], ascending), ascending).keys == [1_000_019]
 }
@@ -58,7 +58,7 @@ fn descending(a: Int, b: Int) -> Bool { a > b }
 
 test "the comparison decides which key is the first" {
   var set = FlatSet<Int>.of([40, 19, 7, 3], descending), asked = List<Int>()
-  set.change_keys(descending, key => {
+  _ = set.change_keys(descending, key => {
     asked.push(key)
     2 * key
   })
@@ -70,7 +70,7 @@ fn ignoring_case(a: Text, b: Text) -> Bool { a.lower_ascii() < b.lower_ascii() }
 
 test "a new key takes the old one's place even if the two tie" {
   var set = FlatSet<Text>.of(["Fog", "rain", "Wind"], ignoring_case)
-  set.change_keys(ignoring_case, word => word.lower_ascii())
+  _ = set.change_keys(ignoring_case, word => word.lower_ascii())
   expect set.keys == ["fog", "rain", "wind"]
 }
 
