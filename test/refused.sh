@@ -15,6 +15,20 @@ data Record { number: Int, name: Text }
 
 fn by_number(a: Record, b: Record) -> Bool { a.number < b.number }
 
+fn ascending(a: Int, b: Int) -> Bool { a < b }
+
+unique type Hold { car: Int } must finish
+
+fn finish(take hold: Hold) { Hold { car: _ } = take hold }
+
+fn finish_any(take found: Hold?) {
+  if take found is some(hold) { finish(hold) }
+}
+
+fn finish_all(take entries: List<Entry<Int, Hold>>) {
+  for entry in take entries { finish(take entry.value) }
+}
+
 fn main() {
   $setup
   $1
@@ -45,3 +59,12 @@ for side in map set; do
   builds "_ = $call
   Console.print(\"{set.size()} {map.size()}\")"
 done
+
+setup='var holds = FlatMap<Int, Hold>.new()
+  finish_any(holds.insert(6, Hold { car: 1 }, ascending))'
+builds 'finish_all(holds.into_entries())'
+refused not-finished 'Console.print("{holds.size()}")'
+refused unused-value 'holds.remove_from(6, ascending)
+  finish_all(holds.into_entries())'
+builds 'finish_all(holds.remove_from(6, ascending).into_entries())
+  finish_all(holds.into_entries())'
