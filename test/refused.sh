@@ -64,7 +64,29 @@ setup='var holds = FlatMap<Int, Hold>.new()
   finish_any(holds.insert(6, Hold { car: 1 }, ascending))'
 builds 'finish_all(holds.into_entries())'
 refused not-finished 'Console.print("{holds.size()}")'
-refused unused-value 'holds.remove_from(6, ascending)
-  finish_all(holds.into_entries())'
-builds 'finish_all(holds.remove_from(6, ascending).into_entries())
-  finish_all(holds.into_entries())'
+
+# Whatever hands back a hold can't be ignored, nor even discarded on purpose.
+hands_back() {
+  refused unused-value "holds.$1
+  finish_all(holds.into_entries())"
+  refused not-finished "_ = holds.$1
+  finish_all(holds.into_entries())"
+  builds "$2(holds.$1$3)
+  finish_all(holds.into_entries())"
+}
+
+hands_back 'insert(6, Hold { car: 2 }, ascending)' finish_any
+hands_back 'remove(6, ascending)' finish_any
+hands_back 'change_keys(ascending, _ => 0)' finish_all
+for removal in 'range(0, 9, ascending)' 'range_inclusive(0, 9, ascending)' 'before(9, ascending)' \
+  'from(6, ascending)' 'batch([6], ascending)' 'where((_, _) => true)'; do
+  hands_back "remove_$removal" finish_all '.into_entries()'
+done
+
+# These would have to drop a hold, or to copy one.
+for call in 'insert_batch([], ascending)' 'restricted_to(FlatSet.new(), ascending)' \
+  'difference(FlatSet.new(), ascending)'; do
+  refused unmet-trait "_ = holds.$call
+  finish_all(holds.into_entries())"
+done
+refused unmet-trait 'finish_all(FlatMap.of(holds.into_entries(), ascending).into_entries())'

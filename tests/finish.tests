@@ -1,5 +1,6 @@
 // Values that must be finished. test/refused.sh checks that a caller can't drop one.
-import flatsorted { Entry, FlatMap }
+import flatsorted { Entry, FlatMap, FlatSet }
+import random
 import ./model { ascending }
 
 unique type Hold { car: Int } must finish
@@ -56,4 +57,141 @@ test "each of six holds on cars is finished exactly once" {
   expect desk.finish_all(holds.remove_from(10, ascending).into_entries()) == [(10, 5)]
   expect desk.finish_all(holds.into_entries()) == [(0, 4)]
   expect desk.finished == [2, 6, 3, 1, 5, 4]
+}
+
+// A map of holds beside one of their cars' numbers, which the other tests compare with the model.
+type Twins { holds: Holds, cars: FlatMap<Int, Int>, desk: Desk = Desk {}, issued: Int = 0 }
+
+// There's one for each call that changes a map without dropping a value.
+type Step =
+  | insert
+  | insert_with
+  | insert_batch_with
+  | assign
+  | remove
+  | remove_range
+  | remove_range_inclusive
+  | remove_before
+  | remove_from
+  | remove_batch
+  | remove_where
+  | change_keys
+
+fn plain_pairs(entries: [Entry<Int, Int>]) -> List<(Int, Int)> {
+  entries.map(entry => (entry.key, entry.value))
+}
+
+fn Twins.next_car(edit self) -> Int {
+  @issued += 1
+  @issued - 1
+}
+
+fn Twins.add_batch(edit self, keys: [Int]) {
+  batch = keys.map(key => (key, @next_car()))
+  @cars.insert_batch(batch.map(((key, value)) => Entry { key, value }), ascending)
+  @holds.insert_batch_with(holds_of(batch), ascending, (edit stored, take added) => {
+    @desk.finish(replace(edit stored, added))
+  })
+}
+
+fn Twins.expect_taken(edit self, take holds: Holds, cars: FlatMap<Int, Int>) {
+  expect @desk.finish_all(holds.into_entries()) == plain_pairs(cars.entries)
+}
+
+fn Twins.apply(edit self, step: Step, a: Int, b: Int, keys: [Int]) {
+  match step {
+    :insert => {
+      car = @next_car()
+      expect @desk.finish_any(@holds.insert(a, Hold { car }, ascending))
+        == @cars.insert(a, car, ascending)
+    }
+    :insert_with => {
+      car = @next_car()
+      @cars.insert_with(a, car, ascending, (edit _stored, take _added) => {})
+      @holds.insert_with(a, Hold { car }, ascending, (edit _stored, take added) => {
+        @desk.finish(added)
+      })
+    }
+    :insert_batch_with => @add_batch(keys)
+    :assign => if @holds.has(a, ascending) {
+      car = @next_car()
+      @cars.insert(a, car, ascending)
+      edit stored = @holds.get(a, ascending) else panic("it has the key")
+      @desk.finish(replace(edit stored, Hold { car }))
+    }
+    :remove => expect @desk.finish_any(@holds.remove(a, ascending)) == @cars.remove(a, ascending)
+    :remove_range =>
+      @expect_taken(@holds.remove_range(a, b, ascending), @cars.remove_range(a, b, ascending))
+    :remove_range_inclusive => @expect_taken(
+      @holds.remove_range_inclusive(a, b, ascending),
+      @cars.remove_range_inclusive(a, b, ascending),
+    )
+    :remove_before =>
+      @expect_taken(@holds.remove_before(a, ascending), @cars.remove_before(a, ascending))
+    :remove_from => @expect_taken(@holds.remove_from(a, ascending), @cars.remove_from(a, ascending))
+    :remove_batch =>
+      @expect_taken(@holds.remove_batch(keys, ascending), @cars.remove_batch(keys, ascending))
+    :remove_where => @expect_taken(
+      @holds.remove_where((_, hold) => hold.car % (a + 1) == 0),
+      @cars.remove_where((_, car) => car % (a + 1) == 0),
+    )
+    :change_keys => {
+      left_over = @holds.change_keys(ascending, key => (key + a) % (b + 1))
+      expect @desk.finish_all(left_over)
+        == plain_pairs(@cars.change_keys(ascending, key => (key + a) % (b + 1)))
+    }
+  }
+}
+
+fn Twins.expect_same_lookups(self, a: Int, b: Int, set: FlatSet<Int>) {
+  expect pairs(@holds.entries) == plain_pairs(@cars.entries)
+  expect @holds.size() == @cars.size() and @holds.is_empty() == @cars.is_empty()
+  expect @holds.get(a, ascending)?.car == @cars.get(a, ascending)
+  expect @holds.find(a, ascending) == @cars.find(a, ascending)
+  expect @holds.lower_bound(a, ascending) == @cars.lower_bound(a, ascending)
+  expect @holds.upper_bound(a, ascending) == @cars.upper_bound(a, ascending)
+  expect pairs(@holds.range(a, b, ascending)) == plain_pairs(@cars.range(a, b, ascending))
+  expect pairs(@holds.range_inclusive(a, b, ascending))
+    == plain_pairs(@cars.range_inclusive(a, b, ascending))
+
+  // These only read the holds.
+  expect @holds.intersection(@holds, ascending, (mine, _) => mine.car) == @cars
+  expect @holds.map_common(@holds, ascending, (_, theirs) => (theirs.key, theirs.value.car))
+    == plain_pairs(@cars.entries)
+  expect @holds.map_common_with_set(set, ascending, (entry, key) => (key, entry.value.car))
+    == plain_pairs(@cars.restricted_to(set, ascending).entries)
+}
+
+test "holds act as any other values do, and each is finished exactly once" (
+  seed: u64,
+  steps: List<Step>,
+) {
+  var rng = random.new(seed), twins = Twins { holds: Holds.new(), cars: FlatMap.new() }
+  limit = 1 << rng.below(10)
+  twins.add_batch(List.filled_by(rng.below(limit), _ => rng.below(limit)))
+  for step in steps {
+    keys = List.filled_by(rng.below(1 << rng.below(8)), _ => rng.below(limit))
+    twins.apply(step, rng.below(limit), rng.below(limit), keys)
+    twins.expect_same_lookups(rng.below(limit), rng.below(limit), FlatSet.of(keys, ascending))
+  }
+
+  _ = twins.desk.finish_all((take twins.holds).into_entries())
+  expect twins.desk.finished.sorted() == List.filled_by(twins.issued, car => car)
+}
+
+test "an intersection can make holds" {
+  cars = FlatMap.of([6, 9].map(key => Entry { key, value: 10 * key }), ascending)
+  set = FlatSet<Int>.of([9, 12], ascending)
+  var desk = Desk {}
+  holds = cars.intersection(cars, ascending, (car, _) => Hold { car })
+  expect desk.finish_all(holds.into_entries()) == [(6, 60), (9, 90)]
+
+  for hold in take cars.map_common_with_set(set, ascending, (entry, _) => Hold {
+    car: entry.value,
+  }) {
+    desk.finish(hold)
+  }
+
+  for hold in take set.map_common(set, ascending, (car, _) => Hold { car }) { desk.finish(hold) }
+  expect desk.finished == [60, 90, 90, 9, 12]
 }
