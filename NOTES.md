@@ -22,6 +22,7 @@ The rest are for a valid comparison that's the same in every call.
 13. After `change_keys`, looking up an entry's new key finds the value that it had before, unchanged. The one exception is a value whose new key is also that of a later entry, and that value is handed back.
 14. If the new keys still strictly ascend, `change_keys` takes linear time and no extra memory. Otherwise it also costs a sort.
 15. A change of keys never drops something that I stored unless I say so. When keys become the same, the first stays with the last value, and I have to use or discard the others that are handed back.
+16. No call ever drops a value that must be finished. That holds for any comparison.
 
 ## Other rules
 - `insert_batch_with` calls `combine` in order of key, and for each key in the batch's order. Only a `combine` with side effects can tell that from one-by-one insertion.

@@ -39,7 +39,10 @@ demo/main.stet is a longer example.
 ## The comparison
 Each call that compares keys takes `before(a, b)`, which says whether `a` comes strictly before `b`. **Pass the same one to every call,** and for an intersection or a difference it has to be the one that built both sides. Two keys are the same key if neither comes before the other. It has to be a valid order, so use `<` or `>` and not `<=`, and keep NaN out of float keys. Nothing checks this. A wrong comparison never causes a panic, but may give wrong answers: by `<` a NaN is the same key as every other, so inserting one into a map overwrites the first entry's value. If a key could be NaN, compare `a.ordered_bits() < b.ordered_bits()`, which also tells -0.0 from 0.0.
 
-Keys and values can be of any type, including borrowed ones and those that can't be copied.
+## The types of keys and values
+Keys and values can be of any type, including borrowed ones and those that can't be copied, with these exceptions. Each shows when you build.
+- **A key can't be of a `must finish` type.**
+- **A value can,** except in the calls that drop a value, which are `of` and `insert_batch`, and those that copy one, which are `restricted_to` and `difference`. For a batch, use `insert_batch_with`, and finish the value that you don't keep in its `combine`. You have to finish every value that a call hands back, and in the end give up the map by `into_entries`. That goes for a map that a removal hands back too.
 
 ## The calls
 Here n is the size of the map or set, or of the larger side, and m is that of the batch or the smaller side. `before` is left out.
@@ -49,6 +52,7 @@ Here n is the size of the map or set, or of the larger side, and m is that of th
 | `new()`, `of(list)` | Makes an empty one, or one from a list in any order | a sort |
 | `size()`, `is_empty()` | Say how many keys there are | 1 |
 | `map.entries`, `set.keys` | The array itself, to read | 1 |
+| `map.into_entries()` | Gives up the map for that array, in ascending order, without copying it | 1 |
 | `has(key)`, `find(key)` | Says whether a key is there, or gives its position | log n |
 | `map.get(key)` | Returns the value, which you can edit in place | log n |
 | `range(low, high)` | Borrows a slice, from `low` up to but not including `high` | log n |
@@ -72,7 +76,7 @@ Here n is the size of the map or set, or of the larger side, and m is that of th
 - **A slice** is a plain `[Entry<K, V>]` or `[K]` that borrows the array, so nothing is copied. It's empty if the ends are the wrong way round.
 - **An intersection** costs the same whichever side comes first, and its keys are copied from the first.
 - **A batch** only moves the entries from its lowest new key on, so it's cheap to append later keys or to change the values of keys that are there. It works in place, with temporary memory in proportion to the batch. As with any list, new keys now and then make the array outgrow its room and move as a whole. The room that it keeps goes by the number of keys, however often the batch repeats them.
-- **A removal by range, batch or test** hands back the stored keys and values that it took out, as a new map or set, which you may ignore. It only moves the entries from the lowest key that it takes out on, with temporary memory in proportion to the batch or to what it takes. If that leaves at most half of the most keys that there have been since room was last given back, it gives the spare room back, which moves the rest. `remove` keeps its room, and so does a removal that finds nothing.
+- **A removal by range, batch or test** hands back the stored keys and values that it took out, as a new map or set, which you may ignore if they can be copied. It only moves the entries from the lowest key that it takes out on, with temporary memory in proportion to the batch or to what it takes. If that leaves at most half of the most keys that there have been since room was last given back, it gives the spare room back, which moves the rest. `remove` keeps its room, and so does a removal that finds nothing.
 - **`change_keys`** needs no extra memory if the new keys still strictly ascend, as when times all move by an hour. Otherwise it sorts them, with temporary memory in proportion to the whole map or set. The function is given the old key to keep, so it can also edit that and give it back, as in `(take key) => { … }`.
 - **If `change_keys` makes keys the same,** they count as a repeated key: the first stays, with the last value, just as `of` would have it. It returns a list of the others in ascending order, on a map each with the value that it replaced. So rounding 6=a, 9=b, 12=c down to tens leaves 0=b, 10=c and hands back 0=a. Those keys and values would otherwise be lost, so you have to use the list or write `_ =`, on a set as on a map. Spare room is given back as for a removal.
 - **`==`** compares two maps' entries, or two sets' keys. To use a whole map or set as a key of std's `Map` or `Set`, use its `entries` or `keys`.

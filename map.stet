@@ -2,10 +2,11 @@
 
 part of flatsorted
 
-pub data Entry<K, V> { key: K, value: V }
+pub data Entry<K, V: Any> { key: K, value: V }
 
-// The entries are in strictly ascending order of key.
-pub type FlatMap<K, V> { pub readonly entries: List<Entry<K, V>>, room: Room = Room.new() }
+// The entries are in strictly ascending order of key. `Any` lets in values that must be finished,
+// and a method that has to drop or copy a value lists V again without it.
+pub type FlatMap<K, V: Any> { pub readonly entries: List<Entry<K, V>>, room: Room = Room.new() }
 
 FlatMap<K: Equal, V: Equal> is Equal {
   fn equals(self, other: Self) -> Bool { @entries == other.entries }
@@ -25,12 +26,23 @@ pub fn FlatMap.new() -> FlatMap<K, V> {
 }
 
 // Makes a map of entries that are in any order. A repeated key gets its last value.
-pub fn FlatMap.of(take entries: List<Entry<K, V>>, before: fn(K, K) -> Bool) -> FlatMap<K, V> {
+pub fn FlatMap.of<K, V>(
+  take entries: List<Entry<K, V>>,
+  before: fn(K, K) -> Bool,
+) -> FlatMap<K, V> {
   claim if is_order(before) { result.has_added(FlatMap<K, V>.new(), old entries, before) }
 
   var map = FlatMap<K, V>.new()
   map.insert_batch(entries, before)
   map
+}
+
+// Gives up the map for its entries, in ascending order. Nothing is copied, so this is the way to
+// finish values that must be finished.
+pub fn FlatMap.into_entries(take self) -> List<Entry<K, V>> {
+  claim identical(result, old @entries)
+
+  take @entries
 }
 
 pub fn FlatMap.size(self) -> Size { @entries.size }
@@ -158,8 +170,13 @@ pub fn FlatMap.insert_with(
 }
 
 // Has the same result as calling `insert` on each entry in turn, for the price of sorting the batch
-// and one merge.
-pub fn FlatMap.insert_batch(edit self, take batch: List<Entry<K, V>>, before: fn(K, K) -> Bool) {
+// and one merge. It drops the values that it replaces, so ones that must be finished need
+// `insert_batch_with`.
+pub fn FlatMap.insert_batch<K, V>(
+  edit self,
+  take batch: List<Entry<K, V>>,
+  before: fn(K, K) -> Bool,
+) {
   claim if (old self).is_ascending(before) { @has_added(old self, old batch, before) }
 
   @insert_batch_with(batch, before, (edit stored, take added) => { stored = added })
@@ -368,7 +385,7 @@ pub fn FlatMap.change_keys(
 // Returns the keys that are in both maps, copied from this one, each with what `combine` makes of
 // its two values. The cost is at most linear in the smaller map and logarithmic in the larger,
 // whichever that is.
-pub fn FlatMap.intersection<K: Copy, V, W, R>(
+pub fn FlatMap.intersection<K: Copy, V: Any, W: Any, R: Any>(
   self,
   other: FlatMap<K, W>,
   before: fn(K, K) -> Bool,
@@ -441,7 +458,7 @@ pub fn FlatMap.difference<K: Copy, V: Copy>(
 
 // Calls `make` with both maps' entries for each key that they have in common, in ascending order,
 // and returns what it made. It costs what `intersection` does, and copies nothing itself.
-pub fn FlatMap.map_common<K, V, W, R>(
+pub fn FlatMap.map_common<K, V: Any, W: Any, R: Any>(
   self,
   other: FlatMap<K, W>,
   before: fn(K, K) -> Bool,
@@ -458,7 +475,7 @@ pub fn FlatMap.map_common<K, V, W, R>(
 }
 
 // Like `map_common`, for the entries whose keys are in a set.
-pub fn FlatMap.map_common_with_set<K, V, R>(
+pub fn FlatMap.map_common_with_set<K, V: Any, R: Any>(
   self,
   set: FlatSet<K>,
   before: fn(K, K) -> Bool,

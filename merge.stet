@@ -8,7 +8,7 @@ part of flatsorted
 // `outcome_of` is only there for the claims, which can't call a function that edits or takes its
 // arguments unless it's a parameter. The code never calls it, and it's always `outcome`. The
 // claims wouldn't hold for any other, so this has to stay private.
-fn merge_batch<T, K>(
+fn merge_batch<T: Any, K>(
   edit items: List<T>,
   take batch: List<T>,
   key_of: fn(T) -> read K,
@@ -70,12 +70,15 @@ fn merge_batch<T, K>(
       keeps_ascending_batch(sorted, key_of, before, (a, b) => outcome_of(a, b, combine) else a)
     }
 
-    batch.shrink_to_fit()
-    items = batch
+    shrink_to_fit(edit batch)
+    replace(edit items, batch).drop_empty()
     return
   }
 
-  first = batch.first() else return
+  first = batch.first() else {
+    batch.drop_empty()
+    return
+  }
 
   // Nothing is shifted until every key's place is known, so keys that are already there move
   // nothing. `place` is the number of stored keys that aren't after the one being added.
@@ -157,17 +160,17 @@ fn merge_batch<T, K>(
   }
 
   admit(edit items, arrivals)
-  if stored == 0 and items.size < batch_size / 2 { items.shrink_to_fit() }
+  if stored == 0 and items.size < batch_size / 2 { shrink_to_fit(edit items) }
 }
 
 // What `combine` makes of two items. To a proof, it's none if `combine` doesn't return.
-fn outcome<T>(take stored: T, take added: T, combine: fn(edit T, take T)) -> T? {
+fn outcome<T: Any>(take stored: T, take added: T, combine: fn(edit T, take T)) -> T? {
   combine(edit stored, added)
   stored
 }
 
 // Calls `combine`. Its claim spares the merge's proof from looking into a user's function.
-inline fn fold<T>(
+inline fn fold<T: Any>(
   edit stored: T,
   take added: T,
   combine: fn(edit T, take T),
@@ -179,7 +182,7 @@ inline fn fold<T>(
 }
 
 // Whether any key fails to come before the next one. That's a tie if the list is sorted.
-fn has_ties<T, K>(items: [T], key_of: fn(T) -> read K, before: fn(K, K) -> Bool) -> Bool {
+fn has_ties<T: Any, K>(items: [T], key_of: fn(T) -> read K, before: fn(K, K) -> Bool) -> Bool {
   claim if is_order(before) and not result { ascends(items, key_of, before) }
 
   for i in 1..items.size {
@@ -191,7 +194,7 @@ fn has_ties<T, K>(items: [T], key_of: fn(T) -> read K, before: fn(K, K) -> Bool)
 
 // Returns the position of the first item from `start` on that isn't behind, or else the size. With
 // a stride of n / m, finding m keys in order takes O(m log(1 + n / m)) comparisons.
-inline fn skip<T>(items: [T], start: Int, stride: Int, is_behind: fn(T) -> Bool) -> Size {
+inline fn skip<T: Any>(items: [T], start: Int, stride: Int, is_behind: fn(T) -> Bool) -> Size {
   require 0 <= start <= items.size, stride >= 1
   claim start <= result <= items.size
   claim result == start or is_behind(items[result - 1])

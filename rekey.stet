@@ -6,7 +6,7 @@ part of flatsorted
 //
 // `change` has to own the item, since what it made from a borrowed one could point into that. An
 // item can only be lifted out if another is put in its place, so the last one stands in for it.
-fn change_each<T>(edit items: List<T>, change: fn(take T) -> T) {
+fn change_each<T: Any>(edit items: List<T>, change: fn(take T) -> T) {
   claim items.size == old items.size
   claim every at, item in items { identical(item, change((old items)[at])) }
 
@@ -21,7 +21,7 @@ fn change_each<T>(edit items: List<T>, change: fn(take T) -> T) {
 
 // Sorts the items, unless their keys strictly ascend already. Returns the positions of those that
 // then tie with the one ahead of them.
-fn sort_and_find_repeats<T, K>(
+fn sort_and_find_repeats<T: Any, K>(
   edit items: List<T>,
   key_of: fn(T) -> read K,
   before: fn(K, K) -> Bool,
@@ -57,7 +57,7 @@ fn sort_and_find_repeats<T, K>(
 
 // Moves the last value of each run of tied keys to the first of them, and the others up by one.
 // `_before` is only there for the claims.
-fn carry_last_values<K, V>(
+fn carry_last_values<K, V: Any>(
   edit entries: List<Entry<K, V>>,
   repeats: [Int],
   _before: fn(K, K) -> Bool,
@@ -116,7 +116,7 @@ fn carry_last_values<K, V>(
 
 // Whether a search of `entries` finds each key as it was first given, with its last value, and
 // finds no other.
-inline spec fn has_first_keys_and_last_values<K, V>(
+inline spec fn has_first_keys_and_last_values<K, V: Any>(
   entries: [Entry<K, V>],
   given: [Entry<K, V>],
   before: fn(K, K) -> Bool,
@@ -129,7 +129,7 @@ inline spec fn has_first_keys_and_last_values<K, V>(
 }
 
 // Whether each value that was given is still with its key, or one that ties with it.
-inline spec fn has_each_value<K, V>(
+inline spec fn has_each_value<K, V: Any>(
   entries: [Entry<K, V>],
   given: [Entry<K, V>],
   before: fn(K, K) -> Bool,
@@ -142,7 +142,7 @@ inline spec fn has_each_value<K, V>(
 }
 
 // Whether the items are sorted, and the positions are of those that tie with the one ahead of them.
-inline spec fn are_repeats<T, K>(
+inline spec fn are_repeats<T: Any, K>(
   positions: [Int],
   items: [T],
   key_of: fn(T) -> read K,
@@ -154,7 +154,7 @@ inline spec fn are_repeats<T, K>(
 }
 
 // Without its repeats, a sorted list strictly ascends, and has the first item of each key.
-proof fn drops_repeats<T, K>(
+proof fn drops_repeats<T: Any, K>(
   items: [T],
   repeats: [Int],
   key_of: fn(T) -> read K,

@@ -315,7 +315,7 @@ pub fn FlatSet.difference<K: Copy>(
 
 // Calls `make` with both sets' versions of each key that they have in common, in ascending order,
 // and returns what it made. It costs what `intersection` does, and copies nothing itself.
-pub fn FlatSet.map_common<K, R>(
+pub fn FlatSet.map_common<K, R: Any>(
   self,
   other: FlatSet<K>,
   before: fn(K, K) -> Bool,
@@ -326,7 +326,7 @@ pub fn FlatSet.map_common<K, R>(
 
 // Returns the positions of the items whose keys are in a batch. The keys are only borrowed, as
 // `remove` borrows its key, so they needn't be copyable or live as long as the stored ones.
-fn find_batch<T, K>(
+fn find_batch<T: Any, K>(
   items: [T],
   batch: [K],
   key_of: fn(T) -> read K,

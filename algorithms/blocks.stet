@@ -22,7 +22,7 @@ const window_size = 16
 
 // Whether `small` starts with a whole block, whose keys all belong far enough from the end of
 // `large` for a window to fit.
-pub inline fn has_block<A, B, K>(
+pub inline fn has_block<A: Any, B: Any, K>(
   small: [A],
   large: [B],
   small_key: fn(A) -> read K,
@@ -37,7 +37,7 @@ pub inline fn has_block<A, B, K>(
 // Adds what `make` gives for each pair of items whose keys tie, for one block and then for as many
 // more as the two sides keep taking turns in. Returns the longer list, and the position that it
 // reached on each side.
-pub inline fn match_blocks<A, B, K, R>(
+pub inline fn match_blocks<A: Any, B: Any, K, R: Any>(
   small: [A],
   large: [B],
   small_start: Size,
@@ -158,7 +158,7 @@ pub inline fn match_blocks<A, B, K, R>(
 }
 
 // Returns where the last key of each run belongs in `large`, which is from `start` to `end`.
-fn find_run_ends<A, B, K>(
+fn find_run_ends<A: Any, B: Any, K>(
   small: [A],
   large: [B],
   start: Size,
@@ -216,7 +216,7 @@ fn find_run_ends<A, B, K>(
 
 // Sets `places` to where each key of the block belongs in `large`. Lists the keys that are there at
 // the front of `hits`, and returns how many they are.
-fn match_runs<A, B, K>(
+fn match_runs<A: Any, B: Any, K>(
   small: [A],
   large: [B],
   start: Size,
@@ -342,7 +342,7 @@ fn match_runs<A, B, K>(
 }
 
 // Returns the position of the first item in the window that isn't behind, or else its last.
-inline fn search_window<T>(items: [T], start: Size, is_behind: fn(T) -> Bool) -> Size {
+inline fn search_window<T: Any>(items: [T], start: Size, is_behind: fn(T) -> Bool) -> Size {
   require start + window_size <= items.size
   claim start <= result < start + window_size
   claim result == start or is_behind(items[result - 1])
@@ -359,7 +359,7 @@ inline fn search_window<T>(items: [T], start: Size, is_behind: fn(T) -> Bool) ->
 inline spec fn last_of(run: Int) -> Int { run * run_size + run_size - 1 }
 
 // Whether `places` says where each of the first `count` keys belongs in `large`.
-inline spec fn are_placed<A, B, K>(
+inline spec fn are_placed<A: Any, B: Any, K>(
   small: [A],
   large: [B],
   places: [Size],
@@ -374,7 +374,7 @@ inline spec fn are_placed<A, B, K>(
 }
 
 // The positions of those of the first `count` keys that `large` has too.
-spec fn hits_among<A, B, K>(
+spec fn hits_among<A: Any, B: Any, K>(
   small: [A],
   large: [B],
   count: Int,
@@ -395,7 +395,7 @@ spec fn hits_among<A, B, K>(
 }
 
 // A scan starts with the hits, each paired with the item at its place.
-proof fn take_hits<A, B, K>(
+proof fn take_hits<A: Any, B: Any, K>(
   small: [A],
   large: [B],
   done: Int,

@@ -7,7 +7,12 @@ import ./positions { are_positions, are_spread, others, picked }
 import ./room { Room }
 
 // Takes out the items from `start` up to but not including `end`.
-pub fn take_between<T>(edit items: List<T>, edit room: Room, start: Size, end: Size) -> List<T> {
+pub fn take_between<T: Any>(
+  edit items: List<T>,
+  edit room: Room,
+  start: Size,
+  end: Size,
+) -> List<T> {
   require start <= end <= items.size
   claim identical(result, (old items)[start..end])
   claim identical(items, (old items)[..start] + (old items)[end..])
@@ -28,7 +33,7 @@ pub fn take_between<T>(edit items: List<T>, edit room: Room, start: Size, end: S
 //
 // A wrong comparison can give positions that repeat or are out of order. The wrong items are then
 // taken, but none is lost.
-pub fn take_at<T>(edit items: List<T>, edit room: Room, positions: [Int]) -> List<T> {
+pub fn take_at<T: Any>(edit items: List<T>, edit room: Room, positions: [Int]) -> List<T> {
   spec is_valid = are_positions(positions, old items.size)
 
   claim if is_valid { identical(result, picked(old items, positions)) }
@@ -85,6 +90,7 @@ pub fn take_at<T>(edit items: List<T>, edit room: Room, positions: [Int]) -> Lis
     }
   }
 
+  carried.into_list().drop_empty()
   taken.reverse()
   room.give_back(edit items)
   taken

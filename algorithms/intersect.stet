@@ -6,6 +6,7 @@ must not panic
 import ./blocks
 import ./order { belongs_within, both_ascend, has_key, ties }
 import ./positions { are_positions, marks }
+import ./room { shrink_to_fit }
 import ./scan {
   finds_common_keys, finds_positions, scanned, skip_left, skip_right, split_at, swap_sides,
   take_first,
@@ -25,7 +26,7 @@ const gallop_cost = 8
 const sampled_size = 1 << 16
 
 // Calls `make` on each pair of items whose keys tie, in ascending order, and returns what it made.
-pub fn map_common<A, B, K, R>(
+pub fn map_common<A: Any, B: Any, K, R: Any>(
   left: [A],
   right: [B],
   left_key: fn(A) -> read K,
@@ -61,7 +62,7 @@ pub fn map_common<A, B, K, R>(
 }
 
 // Returns the positions in `left` of the keys that `right` has too.
-pub fn common_positions<A, B, K>(
+pub fn common_positions<A: Any, B: Any, K>(
   left: [A],
   right: [B],
   left_key: fn(A) -> read K,
@@ -85,7 +86,7 @@ pub fn common_positions<A, B, K>(
 }
 
 // Like `map_common`, but `make` is also given the two items' positions.
-fn map_matches<A, B, K, R>(
+fn map_matches<A: Any, B: Any, K, R: Any>(
   left: [A],
   right: [B],
   left_key: fn(A) -> read K,
@@ -109,7 +110,7 @@ fn map_matches<A, B, K, R>(
   }
 }
 
-fn search_for_each<A, B, K, R>(
+fn search_for_each<A: Any, B: Any, K, R: Any>(
   small: [A],
   large: [B],
   small_key: fn(A) -> read K,
@@ -142,7 +143,7 @@ fn search_for_each<A, B, K, R>(
   room = min(17 * made.size, small.size)
   made.reserve_exact(room - made.size)
   made = leapfrog(small, large, cut, large_cut, made, small_key, large_key, before, make)
-  if made.size < room / 2 { made.shrink_to_fit() }
+  if made.size < room / 2 { shrink_to_fit(edit made) }
   made
 }
 
@@ -151,7 +152,7 @@ fn search_for_each<A, B, K, R>(
 //
 // That's quick over long runs of ties, or of keys that only one side has. Where the sides keep
 // taking turns, the gallops don't earn their cost, and a whole block of keys is matched at once.
-fn leapfrog<A, B, K, R>(
+fn leapfrog<A: Any, B: Any, K, R: Any>(
   small: [A],
   large: [B],
   small_start: Size,
@@ -231,7 +232,7 @@ fn leapfrog<A, B, K, R>(
 // When the keys are far apart in the large side, nearly every probe misses the cache. So this
 // gallops past a whole group of keys, and then runs their binary searches side by side, which lets
 // their misses overlap.
-fn search_in_groups<A, B, K, R>(
+fn search_in_groups<A: Any, B: Any, K, R: Any>(
   small: [A],
   large: [B],
   small_key: fn(A) -> read K,

@@ -3,7 +3,7 @@
 import ./order { ascends, has_key, is_order, ties }
 
 // Walks past the smaller keys, and then either combines the item or puts it in.
-pub spec fn inserted<T, K>(
+pub spec fn inserted<T: Any, K>(
   items: [T],
   added: T,
   key_of: fn(T) -> read K,
@@ -19,14 +19,14 @@ pub spec fn inserted<T, K>(
 }
 
 // This keeps the lemmas from looking into a user's function, which may not return.
-pub spec fn folded<T>(stored: T, added: T, combined: fn(T, T) -> T) -> T {
+pub spec fn folded<T: Any>(stored: T, added: T, combined: fn(T, T) -> T) -> T {
   opaque
 
   combined(stored, added)
 }
 
 // Inserts each item of the batch in turn.
-pub spec fn one_by_one<T, K>(
+pub spec fn one_by_one<T: Any, K>(
   items: [T],
   batch: [T],
   key_of: fn(T) -> read K,
@@ -42,7 +42,7 @@ pub spec fn one_by_one<T, K>(
 
 // What a batch's claims assume: `before` is a valid order, the items ascend by it, and combining
 // keeps the stored key.
-pub inline spec fn can_insert<T, K>(
+pub inline spec fn can_insert<T: Any, K>(
   items: [T],
   key_of: fn(T) -> read K,
   before: fn(K, K) -> Bool,
@@ -56,7 +56,7 @@ pub inline spec fn can_insert<T, K>(
 }
 
 // The insertions keep the order, add just their keys, and leave the other items alone.
-pub proof fn adds_their_keys<T, K>(
+pub proof fn adds_their_keys<T: Any, K>(
   items: [T],
   batch: [T],
   key_of: fn(T) -> read K,
@@ -84,7 +84,7 @@ pub proof fn adds_their_keys<T, K>(
 
 // Once it's known which items come after the added one, only the last of the others can tie with
 // it.
-pub proof fn inserts_between<T, K>(
+pub proof fn inserts_between<T: Any, K>(
   front: [T],
   back: [T],
   added: T,
@@ -105,7 +105,7 @@ pub proof fn inserts_between<T, K>(
 }
 
 // Inserting an ascending batch into an empty list gives that batch.
-pub proof fn keeps_ascending_batch<T, K>(
+pub proof fn keeps_ascending_batch<T: Any, K>(
   batch: [T],
   key_of: fn(T) -> read K,
   before: fn(K, K) -> Bool,

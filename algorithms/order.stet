@@ -18,13 +18,17 @@ pub inline spec fn ties<K>(a: K, b: K, before: fn(K, K) -> Bool) -> Bool {
 }
 
 // Whether each item's key comes before those of all the items after it.
-pub spec fn ascends<T, K>(items: [T], key_of: fn(T) -> read K, before: fn(K, K) -> Bool) -> Bool {
+pub spec fn ascends<T: Any, K>(
+  items: [T],
+  key_of: fn(T) -> read K,
+  before: fn(K, K) -> Bool,
+) -> Bool {
   every j in 0..items.size {
     every i in 0..j { before(key_of(items[i]), key_of(items[j])) }
   }
 }
 
-pub spec fn has_key<T, K>(
+pub spec fn has_key<T: Any, K>(
   items: [T],
   key: K,
   key_of: fn(T) -> read K,
@@ -34,7 +38,7 @@ pub spec fn has_key<T, K>(
 }
 
 // Whether `key` belongs at a position from `low` to `high` in an ascending list.
-pub inline spec fn belongs_within<T, K>(
+pub inline spec fn belongs_within<T: Any, K>(
   items: [T],
   low: Int,
   high: Int,
@@ -48,7 +52,7 @@ pub inline spec fn belongs_within<T, K>(
 }
 
 // What an intersection's claims assume: `before` is a valid order, and both lists ascend by it.
-pub inline spec fn both_ascend<A, B, K>(
+pub inline spec fn both_ascend<A: Any, B: Any, K>(
   left: [A],
   right: [B],
   left_key: fn(A) -> read K,

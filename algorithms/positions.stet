@@ -10,7 +10,7 @@ pub inline spec fn are_positions(positions: [Int], size: Int) -> Bool {
 }
 
 // The items at the positions.
-pub spec fn picked<T>(items: [T], positions: [Int]) -> [T] {
+pub spec fn picked<T: Any>(items: [T], positions: [Int]) -> [T] {
   require are_positions(positions, items.size)
   decreases positions.size
   claim result.size == positions.size
@@ -21,7 +21,7 @@ pub spec fn picked<T>(items: [T], positions: [Int]) -> [T] {
 }
 
 // All the other items.
-pub spec fn others<T>(items: [T], positions: [Int]) -> [T] {
+pub spec fn others<T: Any>(items: [T], positions: [Int]) -> [T] {
   require are_positions(positions, items.size)
   decreases positions.size
   claim result.size == items.size - positions.size
@@ -31,12 +31,12 @@ pub spec fn others<T>(items: [T], positions: [Int]) -> [T] {
 }
 
 // Whether the positions are of just the items that pass a test.
-pub inline spec fn marks<T>(positions: [Int], items: [T], test: fn(T) -> Bool) -> Bool {
+pub inline spec fn marks<T: Any>(positions: [Int], items: [T], test: fn(T) -> Bool) -> Bool {
   every at, item in items { positions.has(at) == test(item) }
 }
 
 // Asks `test` once about each item, in order, and returns the positions of those that it accepts.
-pub fn positions_where<T>(items: [T], test: fn(T) -> Bool) -> List<Int> {
+pub fn positions_where<T: Any>(items: [T], test: fn(T) -> Bool) -> List<Int> {
   claim are_positions(result, items.size)
   claim marks(result, items, test)
 
@@ -83,7 +83,7 @@ pub proof fn are_spread(positions: [Int], size: Int) {
 }
 
 // Splitting a list by the positions that mark a test is the same as filtering it both ways.
-pub proof fn splits_by_test<T>(items: [T], positions: [Int], test: fn(T) -> Bool) {
+pub proof fn splits_by_test<T: Any>(items: [T], positions: [Int], test: fn(T) -> Bool) {
   require are_positions(positions, items.size), marks(positions, items, test)
   decreases positions.size
   claim identical(picked(items, positions), items.filter(test))

@@ -13,10 +13,18 @@ pub fn Room.new() -> Room { Room { peak: 0 } }
 pub fn Room.note_size(edit self, size: Size) { @peak = max(@peak, size) }
 
 // Giving room back moves every item, so this waits until at least as many have been taken out.
-pub fn Room.give_back<T>(edit self, edit items: List<T>) {
+pub fn Room.give_back<T: Any>(edit self, edit items: List<T>) {
   claim identical(items, old items)
 
   if items.size > @peak / 2 { return }
-  items.shrink_to_fit()
+  shrink_to_fit(edit items)
   @peak = items.size
+}
+
+// Moves the items to a list with no spare room. std's own refuses items that must be finished.
+pub fn shrink_to_fit<T: Any>(edit items: List<T>) {
+  claim identical(items, old items)
+
+  fitted = items.split_off(0)
+  replace(edit items, fitted).drop_empty()
 }

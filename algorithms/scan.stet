@@ -4,7 +4,7 @@ import ./order { belongs_within, both_ascend, has_key, is_order, ties }
 
 // Walks both lists one item at a time, from `i` and `j` on, and lists the pairs of positions whose
 // keys tie.
-pub spec fn scan<A, B, K>(
+pub spec fn scan<A: Any, B: Any, K>(
   left: [A],
   right: [B],
   i: Int,
@@ -30,7 +30,7 @@ pub spec fn scan<A, B, K>(
 }
 
 // What `make` gives for each of those pairs.
-pub inline spec fn scanned<A, B, K, R>(
+pub inline spec fn scanned<A: Any, B: Any, K, R: Any>(
   left: [A],
   right: [B],
   i: Int,
@@ -45,7 +45,7 @@ pub inline spec fn scanned<A, B, K, R>(
 }
 
 // Items that are behind the other side's next can be skipped all at once.
-pub proof fn skip_left<A, B, K>(
+pub proof fn skip_left<A: Any, B: Any, K>(
   left: [A],
   right: [B],
   i: Int,
@@ -68,7 +68,7 @@ pub proof fn skip_left<A, B, K>(
   }
 }
 
-pub proof fn skip_right<A, B, K>(
+pub proof fn skip_right<A: Any, B: Any, K>(
   left: [A],
   right: [B],
   i: Int,
@@ -93,7 +93,7 @@ pub proof fn skip_right<A, B, K>(
 
 // Once it's known where the next key of `left` belongs in `right`, that key can be dealt with
 // alone.
-pub proof fn take_first<A, B, K>(
+pub proof fn take_first<A: Any, B: Any, K>(
   left: [A],
   right: [B],
   i: Int,
@@ -119,7 +119,7 @@ pub proof fn take_first<A, B, K>(
 }
 
 // Both sides can be cut just ahead of one key, and the two parts scanned separately.
-pub proof fn split_at<A, B, K>(
+pub proof fn split_at<A: Any, B: Any, K>(
   left: [A],
   right: [B],
   i: Int,
@@ -154,7 +154,7 @@ pub proof fn split_at<A, B, K>(
 }
 
 // It doesn't matter which side comes first.
-pub proof fn swap_sides<A, B, K>(
+pub proof fn swap_sides<A: Any, B: Any, K>(
   left: [A],
   right: [B],
   i: Int,
@@ -178,7 +178,7 @@ pub proof fn swap_sides<A, B, K>(
 }
 
 // The scan misses no key that's on both sides, and finds no others.
-pub proof fn finds_common_keys<A, B, K>(
+pub proof fn finds_common_keys<A: Any, B: Any, K>(
   left: [A],
   right: [B],
   i: Int,
@@ -213,7 +213,7 @@ pub proof fn finds_common_keys<A, B, K>(
 }
 
 // The same, of its positions in `left`.
-pub proof fn finds_positions<A, B, K>(
+pub proof fn finds_positions<A: Any, B: Any, K>(
   left: [A],
   right: [B],
   i: Int,

@@ -12,7 +12,7 @@ const window_size = (1 << window_levels) - 1
 // Returns the position of the first item that isn't behind, or else the size. Like std's
 // `partition_point`, it takes one comparison for each bit of the size, but it waits less for
 // memory in a long list.
-pub inline fn boundary<T>(items: [T], is_behind: fn(T) -> Bool) -> Size {
+pub inline fn boundary<T: Any>(items: [T], is_behind: fn(T) -> Bool) -> Size {
   claim result <= items.size
   claim if items.is_partitioned(is_behind) { is_boundary_within(items, result, result, is_behind) }
 
@@ -37,7 +37,7 @@ pub inline fn boundary<T>(items: [T], is_behind: fn(T) -> Bool) -> Size {
 
 // This has no vectors, and says `simd` because such a function isn't inlined. The compiler runs a
 // caller's loop of short searches side by side, but only if it can't see a prefetch in the loop.
-simd fn search_window<T>(window: [T], is_behind: fn(T) -> Bool) -> Size {
+simd fn search_window<T: Any>(window: [T], is_behind: fn(T) -> Bool) -> Size {
   require window.size == window_size
   claim result <= window.size
   claim result == 0 or is_behind(window[result - 1])
@@ -71,7 +71,7 @@ simd fn search_window<T>(window: [T], is_behind: fn(T) -> Bool) -> Size {
 }
 
 // Returns the position of the first item from `start` on that isn't behind, or else the size.
-pub inline fn catch_up<T>(items: [T], start: Size, is_behind: fn(T) -> Bool) -> Size {
+pub inline fn catch_up<T: Any>(items: [T], start: Size, is_behind: fn(T) -> Bool) -> Size {
   require start <= items.size
   claim start <= result <= items.size
   claim result == start or is_behind(items[result - 1])
@@ -82,7 +82,7 @@ pub inline fn catch_up<T>(items: [T], start: Size, is_behind: fn(T) -> Bool) -> 
 
 // Returns the lowest and the highest position that `catch_up` could then return. The stride doubles
 // until it overshoots, so the cost is logarithmic in the distance that it covers.
-pub inline fn gallop<T>(
+pub inline fn gallop<T: Any>(
   items: [T],
   start: Size,
   first_stride: Int,
@@ -103,7 +103,7 @@ pub inline fn gallop<T>(
 }
 
 // Whether every item ahead of `low` is behind, and none from `high` on is.
-inline spec fn is_boundary_within<T>(
+inline spec fn is_boundary_within<T: Any>(
   items: [T],
   low: Int,
   high: Int,

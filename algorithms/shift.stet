@@ -6,17 +6,17 @@ must not panic
 const block_size = 512
 
 // An item with a new key, which belongs just ahead of the stored item at `place`.
-pub data Arrival<T> { place: Size, item: T }
+pub data Arrival<T: Any> { place: Size, item: T }
 
 // Whether the arrivals are in order of place, and each has a stored item to go ahead of.
-pub inline spec fn are_in_order<T>(arrivals: [Arrival<T>], stored: Int) -> Bool {
+pub inline spec fn are_in_order<T: Any>(arrivals: [Arrival<T>], stored: Int) -> Bool {
   (every arrival in arrivals { arrival.place < stored }) and every j in 0..arrivals.size {
     every i in 0..j { arrivals[i].place <= arrivals[j].place }
   }
 }
 
 // The items, with each arrival in its place.
-pub spec fn woven<T>(items: [T], arrivals: [Arrival<T>]) -> [T] {
+pub spec fn woven<T: Any>(items: [T], arrivals: [Arrival<T>]) -> [T] {
   decreases arrivals.size
   claim result.size == items.size + arrivals.size
 
@@ -26,12 +26,9 @@ pub spec fn woven<T>(items: [T], arrivals: [Arrival<T>]) -> [T] {
 }
 
 // Puts each arrival in its place, in one pass over the items from the first of those places on.
-pub fn admit<T>(edit items: List<T>, take arrivals: List<Arrival<T>>) {
-  require every arrival in arrivals { arrival.place <= items.size }
-
-  spec is_valid = are_in_order(old arrivals, old items.size)
-
-  claim if is_valid { identical(items, woven(old items, old arrivals)) }
+pub fn admit<T: Any>(edit items: List<T>, take arrivals: List<Arrival<T>>) {
+  proved require are_in_order(arrivals, items.size)
+  claim identical(items, woven(old items, old arrivals))
 
   // std shifts a list about twice as fast as generic code can, and allocates nothing to do it.
   if arrivals.size > 8 or (arrivals.size > 2 and items.size - arrivals[0].place > 64) {
@@ -40,24 +37,23 @@ pub fn admit<T>(edit items: List<T>, take arrivals: List<Arrival<T>>) {
   }
 
   while arrivals.pop() is some(last) {
-    invariant if is_valid {
-      are_in_order(arrivals, items.size)
-        and identical(woven(items, arrivals), woven(old items, old arrivals))
-    }
+    invariant are_in_order(arrivals, items.size)
+      and identical(woven(items, arrivals), woven(old items, old arrivals))
 
     items.insert(last.place, take last.item)
   }
+
+  arrivals.drop_empty()
 }
 
 // `carried` has the items that belong from `at` on, ahead of the stored ones that are still there.
 // Each round puts them down, and lifts those that they replace and any arrivals among those.
-fn admit_in_rounds<T>(edit items: List<T>, take arrivals: List<Arrival<T>>) {
-  require arrivals.size > 0, every arrival in arrivals { arrival.place <= items.size }
+fn admit_in_rounds<T: Any>(edit items: List<T>, take arrivals: List<Arrival<T>>) {
+  proved require arrivals.size > 0 and are_in_order(arrivals, items.size)
 
-  spec is_valid = are_in_order(old arrivals, old items.size)
   spec wanted = woven(old items, old arrivals)
 
-  claim if is_valid { identical(items, wanted) }
+  claim identical(items, wanted)
   claim terminates
 
   var carried = List<T>(), lifted = List<T>()
@@ -69,19 +65,15 @@ fn admit_in_rounds<T>(edit items: List<T>, take arrivals: List<Arrival<T>>) {
   first = arrivals.pop() else never
   stored = items.size
   var at = first.place, next_place = arrivals.last()?.place else stored
-  proof if is_valid { stretch_is_shifted(old items, old arrivals, 0, 0, at) }
-  proof if is_valid { arrival_is_placed(old items, old arrivals, 0) }
+  proof stretch_is_shifted(old items, old arrivals, 0, 0, at)
+  proof arrival_is_placed(old items, old arrivals, 0)
   carried.push(take first.item)
   while at < stored {
     invariant next_place <= stored <= items.size and (carried.size > 0 or at >= stored)
-    invariant every arrival in arrivals { arrival.place <= stored }
     invariant lifted.size == 0 and (at == stored or items.size == stored)
-    invariant if is_valid { are_waiting(arrivals, old arrivals, at, next_place, stored) }
-    invariant if is_valid { items.size + carried.size + arrivals.size == wanted.size }
-    invariant if is_valid {
-      is_settled(items, at + items.size - stored, carried, [], old items, wanted)
-    }
-
+    invariant are_waiting(arrivals, old arrivals, at, next_place, stored)
+    invariant items.size + carried.size + arrivals.size == wanted.size
+    invariant is_settled(items, at + items.size - stored, carried, [], old items, wanted)
     decreases stored - at
 
     spec round_start = at
@@ -89,9 +81,7 @@ fn admit_in_rounds<T>(edit items: List<T>, take arrivals: List<Arrival<T>>) {
     if step <= next_place - at {
       room = max(step, min(block_size, next_place - at))
       size = room - room % step
-      proof if is_valid {
-        stretch_is_shifted(old items, old arrivals, carried.size, at, at + size)
-      }
+      proof stretch_is_shifted(old items, old arrivals, carried.size, at, at + size)
 
       shift_block(edit items[at..], size, edit carried, edit lifted)
       at += size
@@ -101,33 +91,23 @@ fn admit_in_rounds<T>(edit items: List<T>, take arrivals: List<Arrival<T>>) {
       invariant next_place <= stored <= items.size and round_start <= at
       invariant if at == round_start { carried.size > 0 } else { lifted.size > 0 }
       invariant items.size == stored
-      invariant if is_valid { are_waiting(arrivals, old arrivals, at, next_place, stored) }
-      invariant if is_valid {
-        stored + carried.size + lifted.size + arrivals.size == wanted.size
-      }
-
-      invariant if is_valid { is_settled(items, at, carried, lifted, old items, wanted) }
+      invariant are_waiting(arrivals, old arrivals, at, next_place, stored)
+      invariant stored + carried.size + lifted.size + arrivals.size == wanted.size
+      invariant is_settled(items, at, carried, lifted, old items, wanted)
 
       while next_place == at and arrivals.pop() is some(next) {
         invariant next_place <= stored and (at == round_start or lifted.size > 0)
-        invariant if is_valid { are_waiting(arrivals, old arrivals, at, next_place, stored) }
-        invariant if is_valid {
-          stored + carried.size + lifted.size + arrivals.size == wanted.size
-        }
+        invariant are_waiting(arrivals, old arrivals, at, next_place, stored)
+        invariant stored + carried.size + lifted.size + arrivals.size == wanted.size
+        invariant is_settled(items, at, carried, lifted, old items, wanted)
 
-        invariant if is_valid { is_settled(items, at, carried, lifted, old items, wanted) }
-
-        proof if is_valid {
-          arrival_is_placed(old items, old arrivals, carried.size + lifted.size)
-        }
+        proof arrival_is_placed(old items, old arrivals, carried.size + lifted.size)
 
         lifted.push(take next.item)
         next_place = arrivals.last()?.place else stored
       }
 
-      proof if is_valid {
-        stretch_is_shifted(old items, old arrivals, carried.size + lifted.size, at, at + 1)
-      }
+      proof stretch_is_shifted(old items, old arrivals, carried.size + lifted.size, at, at + 1)
 
       item = carried.pop() else break
       lifted.push(replace(edit items[at], item))
@@ -137,13 +117,8 @@ fn admit_in_rounds<T>(edit items: List<T>, take arrivals: List<Arrival<T>>) {
     while carried.pop() is some(item) {
       invariant stored <= items.size
         and (at == stored or (carried.size == 0 and items.size == stored))
-      invariant if is_valid {
-        items.size + carried.size + lifted.size + arrivals.size == wanted.size
-      }
-
-      invariant if is_valid {
-        is_settled(items, at + items.size - stored, carried, lifted, old items, wanted)
-      }
+      invariant items.size + carried.size + lifted.size + arrivals.size == wanted.size
+      invariant is_settled(items, at + items.size - stored, carried, lifted, old items, wanted)
 
       items.push(item)
     }
@@ -153,19 +128,26 @@ fn admit_in_rounds<T>(edit items: List<T>, take arrivals: List<Arrival<T>>) {
   }
 
   while carried.pop() is some(item) {
-    invariant if is_valid { items.size + carried.size == wanted.size }
-    invariant if is_valid {
-      is_settled(items, items.size, carried, [], old items, wanted)
-    }
+    invariant items.size + carried.size == wanted.size
+    invariant is_settled(items, items.size, carried, [], old items, wanted)
 
     items.push(item)
   }
+
+  arrivals.drop_empty()
+  carried.drop_empty()
+  lifted.drop_empty()
 }
 
 // Does many rounds at once, over `size` items with no arrivals among them. That has to
 // be a multiple of four times the number carried. Each carried item is swapped with the one that
 // it replaces, that with the one a round further on, and so on to the end of the block.
-inline fn shift_block<T>(edit items: [T], size: Size, edit carried: List<T>, edit lifted: List<T>) {
+inline fn shift_block<T: Any>(
+  edit items: [T],
+  size: Size,
+  edit carried: List<T>,
+  edit lifted: List<T>,
+) {
   require size <= items.size
   proved require carried.size > 0 and size % (4 * carried.size) == 0 and lifted.size == 0
 
@@ -216,7 +198,7 @@ inline fn shift_block<T>(edit items: [T], size: Size, edit carried: List<T>, edi
 }
 
 // Whether `arrivals` has the last of `all`, in reverse order, and those are the ones from `at` on.
-inline spec fn are_waiting<T>(
+inline spec fn are_waiting<T: Any>(
   arrivals: [Arrival<T>],
   all: [Arrival<T>],
   at: Int,
@@ -232,7 +214,7 @@ inline spec fn are_waiting<T>(
 
 // Whether the items are as wanted up to `at`, and untouched from there on. What's wanted next is
 // `carried`, from its end, and then `lifted`.
-inline spec fn is_settled<T>(
+inline spec fn is_settled<T: Any>(
   items: [T],
   at: Int,
   carried: [T],
@@ -249,7 +231,7 @@ inline spec fn is_settled<T>(
 }
 
 // An arrival ends up after the stored items ahead of its place, and after the earlier arrivals.
-proof fn arrival_is_placed<T>(items: [T], arrivals: [Arrival<T>], n: Int) {
+proof fn arrival_is_placed<T: Any>(items: [T], arrivals: [Arrival<T>], n: Int) {
   require 0 <= n < arrivals.size, are_in_order(arrivals, items.size + 1)
   decreases arrivals.size
   claim identical(woven(items, arrivals)[arrivals[n].place + n], arrivals[n].item)
@@ -261,7 +243,7 @@ proof fn arrival_is_placed<T>(items: [T], arrivals: [Arrival<T>], n: Int) {
 }
 
 // The stored items between two arrivals move up by the number of arrivals ahead of them.
-proof fn stretch_is_shifted<T>(
+proof fn stretch_is_shifted<T: Any>(
   items: [T],
   arrivals: [Arrival<T>],
   ahead: Int,

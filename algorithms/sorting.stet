@@ -3,7 +3,7 @@ import ./one_by_one { adds_their_keys, can_insert, inserted, one_by_one }
 import ./order { is_order }
 
 // A stable sort of the batch doesn't change what inserting it one by one gives.
-pub proof fn sorting_changes_nothing<T, K>(
+pub proof fn sorting_changes_nothing<T: Any, K>(
   items: [T],
   batch: [T],
   sorted: [T],
@@ -28,7 +28,7 @@ pub proof fn sorting_changes_nothing<T, K>(
 }
 
 // An insertion sort of the first `count` positions of the batch.
-spec fn sorted_positions<T, K>(
+spec fn sorted_positions<T: Any, K>(
   batch: [T],
   count: Int,
   key_of: fn(T) -> read K,
@@ -43,7 +43,7 @@ spec fn sorted_positions<T, K>(
   earlier[..at] + [count - 1] + earlier[at..]
 }
 
-spec fn gathered<T>(batch: [T], sources: [Int]) -> [T] {
+spec fn gathered<T: Any>(batch: [T], sources: [Int]) -> [T] {
   require every source in sources { 0 <= source < batch.size }
   claim result.size == sources.size
     and every i, source in sources { identical(result[i], batch[source]) }
@@ -52,7 +52,7 @@ spec fn gathered<T>(batch: [T], sources: [Int]) -> [T] {
   gathered(batch, sources[..sources.size - 1]) + [batch[source]]
 }
 
-spec fn first_after<T, K>(
+spec fn first_after<T: Any, K>(
   items: [T],
   added: T,
   key_of: fn(T) -> read K,
@@ -62,7 +62,7 @@ spec fn first_after<T, K>(
 }
 
 // It has each position once, in order of key, and tied ones in their own order.
-proof fn positions_are_sorted<T, K>(
+proof fn positions_are_sorted<T: Any, K>(
   batch: [T],
   count: Int,
   key_of: fn(T) -> read K,
@@ -83,7 +83,7 @@ proof fn positions_are_sorted<T, K>(
   if count > 0 { positions_are_sorted(batch, count - 1, key_of, before) }
 }
 
-proof fn insertion_sort_changes_nothing<T, K>(
+proof fn insertion_sort_changes_nothing<T: Any, K>(
   items: [T],
   batch: [T],
   count: Int,
@@ -111,7 +111,7 @@ proof fn insertion_sort_changes_nothing<T, K>(
 }
 
 // An item can just as well be inserted after any with larger keys.
-proof fn can_wait<T, K>(
+proof fn can_wait<T: Any, K>(
   items: [T],
   front: [T],
   added: T,
@@ -150,7 +150,7 @@ proof fn can_wait<T, K>(
 }
 
 // Two different keys can be inserted in either order.
-proof fn commute<T, K>(
+proof fn commute<T: Any, K>(
   items: [T],
   low: T,
   high: T,

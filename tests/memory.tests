@@ -197,6 +197,12 @@ test "when keys become the same, what stays and what's handed back keep little s
   })
 }
 
+test "giving up a map copies nothing" {
+  var maps = [map_below(1000)].list(), entries = List<Entry<Int, Int>>()
+  expect sim.bytes_allocated(() => { entries = maps.remove(0).into_entries() }) == 0
+  expect entries == map_below(1000).entries
+}
+
 test "maps and sets are equal by their entries, whatever room they have" {
   var set = set_below(10), map = map_below(10)
   set.remove(9, ascending)
