@@ -43,6 +43,7 @@ Each call that compares keys takes `before(a, b)`, which says whether `a` comes 
 Keys and values can be of any type, including borrowed ones and those that can't be copied, with these exceptions. Each shows when you build.
 - **A key can't be of a `must finish` type.**
 - **A value can,** except in the calls that drop a value, which are `of` and `insert_batch`, and those that copy one, which are `restricted_to` and `difference`. For a batch, use `insert_batch_with`, and finish the value that you don't keep in its `combine`. You have to finish every value that a call hands back, and in the end give up the map by `into_entries`. That goes for a map that a removal hands back too.
+- **If they're borrowed, an intersection of two maps can't outlive what either side borrows,** since its values may come from either. Nor can what `map_common` and `map_common_with_set` return. An intersection of two sets, `restricted_to` and `difference` can outlive their second side.
 
 ## The calls
 Here n is the size of the map or set, or of the larger side, and m is that of the batch or the smaller side. `before` is left out.

@@ -204,6 +204,7 @@ pub fn FlatMap.insert_batch_with(
 
 // Removes a key, which shifts all the later ones, and returns its value.
 pub fn FlatMap.remove(edit self, key: K, before: fn(K, K) -> Bool) -> ignorable V? {
+  from self
   claim if (old self).is_ascending(before) { @is_ascending(before) }
   claim identical(result, (old self).get(key, before))
   claim if (old self).is_ascending(before) {
@@ -419,6 +420,7 @@ pub fn FlatMap.restricted_to<K: Copy, V: Copy>(
   set: FlatSet<K>,
   before: fn(K, K) -> Bool,
 ) -> FlatMap<K, V> {
+  from self
   claim if @is_ascending(before) and set.is_ascending(before) {
     identical(
       result.entries,
@@ -426,7 +428,8 @@ pub fn FlatMap.restricted_to<K: Copy, V: Copy>(
     ) and result.is_ascending(before)
   }
 
-  FlatMap { entries: @map_common_with_set(set, before, (entry, _) => entry) }
+  entries = intersect.copy_common(@entries, set.keys, entry => entry.key, key => key, before)
+  FlatMap { entries }
 }
 
 // Returns a copy of the entries whose keys aren't in a set. It costs what `intersection` does, and

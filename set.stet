@@ -280,6 +280,7 @@ pub fn FlatSet.intersection<K: Copy>(
   other: FlatSet<K>,
   before: fn(K, K) -> Bool,
 ) -> FlatSet<K> {
+  from self
   claim if @is_ascending(before) and other.is_ascending(before) {
     identical(
       result.keys,
@@ -287,7 +288,7 @@ pub fn FlatSet.intersection<K: Copy>(
     ) and result.is_ascending(before)
   }
 
-  FlatSet { keys: @map_common(other, before, (mine, _) => mine) }
+  FlatSet { keys: intersect.copy_common(@keys, other.keys, key => key, key => key, before) }
 }
 
 // Returns a copy of the keys that aren't in the other set. It costs what `intersection` does, and

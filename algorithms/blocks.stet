@@ -46,8 +46,9 @@ pub inline fn match_blocks<A: Any, B: Any, K, R: Any>(
   small_key: fn(A) -> read K,
   large_key: fn(B) -> read K,
   before: fn(K, K) -> Bool,
-  make: fn(A, B, Int, Int) -> R,
+  make: fn(Int, Int) -> R,
 ) -> (List<R>, Size, Size) {
+  from make, made
   require small_start + block_size <= small.size, large_start + window_size <= large.size
 
   spec is_valid = both_ascend(small, large, small_key, large_key, before)
@@ -119,11 +120,10 @@ pub inline fn match_blocks<A: Any, B: Any, K, R: Any>(
     for n, hit in hits[..count] {
       invariant made.size == earlier.size + n and identical(made[..earlier.size], earlier)
       invariant every h in 0..n {
-        (i, j) = (done + hits[h], places[hits[h]])
-        identical(made[earlier.size + h], make(small[i], large[j], i, j))
+        identical(made[earlier.size + h], make(done + hits[h], places[hits[h]]))
       }
 
-      made.push(make(small[done + hit], large[places[hit]], done + hit, places[hit]))
+      made.push(make(done + hit, places[hit]))
     }
 
     proof if is_valid {

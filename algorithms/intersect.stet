@@ -40,7 +40,7 @@ pub fn map_common<A: Any, B: Any, K, R: Any>(
   claim if is_valid {
     identical(
       result,
-      scanned(left, right, 0, 0, left_key, right_key, before, (a, b, _, _) => make(a, b)),
+      scanned(left, right, 0, 0, left_key, right_key, before, (i, j) => make(left[i], right[j])),
     )
   }
 
@@ -58,7 +58,33 @@ pub fn map_common<A: Any, B: Any, K, R: Any>(
     finds_common_keys(left, right, 0, 0, left_key, right_key, before)
   }
 
-  map_matches(left, right, left_key, right_key, before, (a, b, _, _) => make(a, b))
+  map_matches(left, right, left_key, right_key, before, (i, j) => make(left[i], right[j]))
+}
+
+// Copies the items of `left` whose keys `right` has too. Unlike what `map_common` returns, they can
+// outlive `right`.
+pub fn copy_common<A: Copy, B, K>(
+  left: [A],
+  right: [B],
+  left_key: fn(A) -> read K,
+  right_key: fn(B) -> read K,
+  before: fn(K, K) -> Bool,
+) -> List<A> {
+  from left
+
+  spec is_valid = both_ascend(left, right, left_key, right_key, before)
+
+  claim if is_valid {
+    identical(result, left.filter(a => right.any(b => ties(left_key(a), right_key(b), before))))
+  }
+
+  claim terminates
+
+  proof if is_valid {
+    finds_common_keys(left, right, 0, 0, left_key, right_key, before)
+  }
+
+  map_matches(left, right, left_key, right_key, before, (i, _) => left[i])
 }
 
 // Returns the positions in `left` of the keys that `right` has too.
@@ -82,18 +108,21 @@ pub fn common_positions<A: Any, B: Any, K>(
     finds_positions(left, right, 0, 0, left_key, right_key, before)
   }
 
-  map_matches(left, right, left_key, right_key, before, (_, _, i, _) => i)
+  map_matches(left, right, left_key, right_key, before, (i, _) => i)
 }
 
-// Like `map_common`, but `make` is also given the two items' positions.
+// Like `map_common`, but `make` is given the two items' positions. It gets no borrow from here, so
+// the result only keeps alive the sides that it reads for itself.
 fn map_matches<A: Any, B: Any, K, R: Any>(
   left: [A],
   right: [B],
   left_key: fn(A) -> read K,
   right_key: fn(B) -> read K,
   before: fn(K, K) -> Bool,
-  make: fn(A, B, Int, Int) -> R,
+  make: fn(Int, Int) -> R,
 ) -> List<R> {
+  from make
+
   spec is_valid = both_ascend(left, right, left_key, right_key, before)
 
   claim if is_valid {
@@ -106,7 +135,7 @@ fn map_matches<A: Any, B: Any, K, R: Any>(
     search_for_each(left, right, left_key, right_key, before, make)
   } else {
     proof if is_valid { swap_sides(left, right, 0, 0, left_key, right_key, before) }
-    search_for_each(right, left, right_key, left_key, before, (b, a, j, i) => make(a, b, i, j))
+    search_for_each(right, left, right_key, left_key, before, (j, i) => make(i, j))
   }
 }
 
@@ -116,8 +145,9 @@ fn search_for_each<A: Any, B: Any, K, R: Any>(
   small_key: fn(A) -> read K,
   large_key: fn(B) -> read K,
   before: fn(K, K) -> Bool,
-  make: fn(A, B, Int, Int) -> R,
+  make: fn(Int, Int) -> R,
 ) -> List<R> {
+  from make
   claim if both_ascend(small, large, small_key, large_key, before) {
     identical(result, scanned(small, large, 0, 0, small_key, large_key, before, make))
   }
@@ -161,8 +191,10 @@ fn leapfrog<A: Any, B: Any, K, R: Any>(
   small_key: fn(A) -> read K,
   large_key: fn(B) -> read K,
   before: fn(K, K) -> Bool,
-  make: fn(A, B, Int, Int) -> R,
+  make: fn(Int, Int) -> R,
 ) -> List<R> {
+  from make, made
+
   spec is_valid = both_ascend(small, large, small_key, large_key, before)
     and (small_start >= small.size
       or belongs_within(
@@ -209,7 +241,7 @@ fn leapfrog<A: Any, B: Any, K, R: Any>(
 
       j = next
     } else {
-      made.push(make(small[i], large[j], i, j))
+      made.push(make(i, j))
       i += 1
       j += 1
       continue
@@ -238,8 +270,10 @@ fn search_in_groups<A: Any, B: Any, K, R: Any>(
   small_key: fn(A) -> read K,
   large_key: fn(B) -> read K,
   before: fn(K, K) -> Bool,
-  make: fn(A, B, Int, Int) -> R,
+  make: fn(Int, Int) -> R,
 ) -> List<R> {
+  from make
+
   spec is_valid = both_ascend(small, large, small_key, large_key, before)
   spec wanted = scanned(small, large, 0, 0, small_key, large_key, before, make)
 
@@ -309,7 +343,7 @@ fn search_in_groups<A: Any, B: Any, K, R: Any>(
       }
 
       if at < large.size and not before(small_key(item), large_key(large[at])) {
-        made.push(make(item, large[at], done + k, at))
+        made.push(make(done + k, at))
       }
     }
 

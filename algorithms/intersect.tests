@@ -16,7 +16,7 @@ fn expect_same_as_scan(left: [Int], right: [Int]) {
     expect pairs.map(pair => pair.0.0) == expected
     expect pairs.all(((x, y)) => x.0 == y.0 and first[x.1] == x.0 and second[-y.1] == y.0)
 
-    positions = map_matches(first, second, x => x, y => y, (x, y) => x < y, (_, _, i, j) => (i, j))
+    positions = map_matches(first, second, x => x, y => y, (x, y) => x < y, (i, j) => (i, j))
     expect positions == pairs.map(((x, y)) => (x.1, -y.1))
   }
 }

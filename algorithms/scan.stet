@@ -12,7 +12,7 @@ pub spec fn scan<A: Any, B: Any, K>(
   left_key: fn(A) -> read K,
   right_key: fn(B) -> read K,
   before: fn(K, K) -> Bool,
-) -> [(Int, Int)] {
+) -> [(Size, Size)] {
   decreases left.size + right.size - i - j
   claim every pair in result {
     max(0, i) <= pair.0 < left.size and max(0, j) <= pair.1 < right.size
@@ -38,10 +38,9 @@ pub inline spec fn scanned<A: Any, B: Any, K, R: Any>(
   left_key: fn(A) -> read K,
   right_key: fn(B) -> read K,
   before: fn(K, K) -> Bool,
-  make: fn(A, B, Int, Int) -> R,
+  make: fn(Int, Int) -> R,
 ) -> [R] {
-  scan(left, right, i, j, left_key, right_key, before)
-    .map(pair => { make(left[pair.0], right[pair.1], pair.0, pair.1) })
+  scan(left, right, i, j, left_key, right_key, before).map(pair => make(pair.0, pair.1))
 }
 
 // Items that are behind the other side's next can be skipped all at once.
