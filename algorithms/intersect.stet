@@ -224,27 +224,43 @@ fn leapfrog<A: Any, B: Any, K, R: Any>(
 
     decreases small.size + large.size - i - j
 
+    // A run of ties has a loop of its own, which keeps all that it needs in registers.
+    spec passed = i + j
+    var is_behind = false
+    while i < small.size and j < large.size {
+      invariant passed <= i + j
+      invariant if is_valid {
+        identical(made + scanned(small, large, i, j, small_key, large_key, before, make), wanted)
+      }
+
+      invariant if is_valid and i < small.size {
+        belongs_within(large, j, large.size, small_key(small[i]), large_key, before)
+      }
+
+      is_behind = before(small_key(small[i]), large_key(large[j]))
+      if is_behind or before(large_key(large[j]), small_key(small[i])) { break }
+      made.push(make(i, j))
+      i += 1
+      j += 1
+    }
+
+    if i >= small.size or j >= large.size { break }
     a = small_key(small[i])
     b = large_key(large[j])
-    if before(a, b) {
+    if is_behind {
       next = catch_up(small, i + 1, item => before(small_key(item), b))
       proof if is_valid {
         skip_left(small, large, i, j, next, small_key, large_key, before)
       }
 
       i = next
-    } else if before(b, a) {
+    } else {
       next = catch_up(large, j + 1, item => before(large_key(item), a))
       proof if is_valid {
         skip_right(small, large, i, j, next, small_key, large_key, before)
       }
 
       j = next
-    } else {
-      made.push(make(i, j))
-      i += 1
-      j += 1
-      continue
     }
 
     due = max(due, i - blocks.block_size) + gallop_cost
