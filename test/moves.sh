@@ -57,5 +57,26 @@ check_removal "the last key"                     799998       1       1       1
 check_removal "an absent key at the front"            1       1       1       0
 check_removal "absent keys ahead of the rest"     -1000       1    1000       0
 
+# However one key is taken out of 40,000, that's at most one and a half times the work of `remove`.
+check_single() {
+  key=$1
+  shift
+  for run in run_single_on_map run_single_on_set; do
+    setup=$(cost "$run(:nothing, $key)")
+    by_key=$(cost "$run(:key, $key)")
+    most=$(((by_key - setup) * 3 / 2))
+    for way in "$@"; do
+      with=$(cost "$run(:$way, $key)")
+      if [ $((with - setup)) -gt "$most" ]; then
+        echo "$run, $way, key $key: $((with - setup)) units of work, which should be at most $most"
+        exit 1
+      fi
+    done
+  done
+}
+
+check_single 0 range range_inclusive before batch loose_batch
+check_single 60000 range range_inclusive batch loose_batch
+
 # Changing a key and comparing it with the next takes 16 units.
 check_run "every key moves up" run_change 3600 400000 $((24 * 400000))

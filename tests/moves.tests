@@ -1,5 +1,5 @@
 // The cases whose work test/moves.sh measures.
-import flatsorted { Entry, FlatMap }
+import flatsorted { Entry, FlatMap, FlatSet }
 import ./model { ascending }
 
 const size = 400_000
@@ -48,6 +48,46 @@ fn run_removal(kind: Kind, first: Int, step: Int, count: Int, is_removed: Bool) 
 
 test "only the even keys are there to remove" {
   expect run_removal(each(Kind.all), 0, 1, 5, is_removed: true) == 3
+}
+
+// The ways to take out one key. `before` only suits the first.
+type Single = nothing | key | range | range_inclusive | before | batch | loose_batch
+
+// Takes one key out of a map of the even numbers, and returns how many went.
+fn run_single_on_map(way: Single, key: Int) -> Int {
+  var map = FlatMap.of(entries(0, 2, size / 10), ascending)
+  match way {
+    :nothing => {}
+    :key => map.remove(key, ascending)
+    :range => map.remove_range(key, key + 1, ascending)
+    :range_inclusive => map.remove_range_inclusive(key, key, ascending)
+    :before => map.remove_before(key + 1, ascending)
+    :batch => map.remove_batch([key], ascending)
+    :loose_batch => map.remove_batch([key + 1, key, -1, key], ascending)
+  }
+
+  size / 10 - map.size()
+}
+
+fn run_single_on_set(way: Single, key: Int) -> Int {
+  var set = FlatSet.of(List.filled_by(size / 10, i => 2 * i), ascending)
+  match way {
+    :nothing => {}
+    :key => set.remove(key, ascending)
+    :range => set.remove_range(key, key + 1, ascending)
+    :range_inclusive => set.remove_range_inclusive(key, key, ascending)
+    :before => set.remove_before(key + 1, ascending)
+    :batch => set.remove_batch([key], ascending)
+    :loose_batch => set.remove_batch([key + 1, key, -1, key], ascending)
+  }
+
+  size / 10 - set.size()
+}
+
+test "each way takes out just the first key" {
+  way = each(Single.all)
+  expect run_single_on_map(way, 0) == Int(way is not :nothing)
+  expect run_single_on_set(way, 0) == Int(way is not :nothing)
 }
 
 // The same for moving every key up by `step`, and returns the first one.
