@@ -1,7 +1,7 @@
 # Notes
 
 ## Open questions about the spec
-None.
+- Is the limit of one and a half times `remove` (rule 17) also meant where `remove` has almost nothing to shift, as for the last key or in a tiny map? There `remove` is little more than one search, while a range needs two, a batch one for each of its keys, and both allocate what they hand back. We took the limit to be about the shifting, and README.md gives the fixed cost.
 
 ## Rules that must always hold
 1. A wrong or changed comparison isn't checked, and may give wrong answers. But it never causes a panic, a removal still loses no entry, and `change_keys` no key or value.
@@ -23,6 +23,7 @@ The rest are for a valid comparison that's the same in every call.
 14. If the new keys still strictly ascend, `change_keys` takes linear time and no extra memory. Otherwise it also costs a sort.
 15. A change of keys never drops something that I stored unless I say so. When keys become the same, the first stays with the last value, and I have to use or discard the others that are handed back.
 16. No call ever drops a value that must be finished. That holds for any comparison.
+17. A removal by range or by a small batch that takes out one entry takes at most one and a half times as long as removing its key, apart from a small fixed cost and any giving back of room.
 
 ## Other rules
 - `insert_batch_with` calls `combine` in order of key, and for each key in the batch's order. Only a `combine` with side effects can tell that from one-by-one insertion.

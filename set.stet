@@ -338,6 +338,12 @@ fn find_batch<T: Any, K>(
       and marks(result, items, item => batch.any(given => ties(given, key_of(item), before)))
   }
 
+  // In a small map, making a set of one key would take longer than removing it.
+  if batch is [key] {
+    at = search.boundary(items, item => before(key_of(item), key))
+    return if at < items.size and not before(key, key_of(items[at])) { [at] } else { [] }
+  }
+
   borrowed = List<read K>.filled_by(batch.size, i => batch[i])
   set = FlatSet<read K>.of(borrowed, (a, b) => before(a, b))
   intersect.common_positions(items, set.keys, key_of, key => key, before)

@@ -22,8 +22,15 @@ pub fn take_between<T: Any>(
   if count == 0 { return [] }
 
   room.note_size(items.size)
-  if end < items.size { items[start..].rotate_left(count) }
-  taken = items.split_off(items.size - count)
+
+  // std closes the gap of one item a few times as fast as it rotates a list.
+  taken: List<T> = if count == 1 {
+    [items.remove(start)]
+  } else {
+    if end < items.size { items[start..].rotate_left(count) }
+    items.split_off(items.size - count)
+  }
+
   room.give_back(edit items)
   taken
 }
@@ -40,6 +47,11 @@ pub fn take_at<T: Any>(edit items: List<T>, edit room: Room, positions: [Int]) -
   claim if is_valid { identical(items, others(old items, positions)) }
   claim is_permutation(items + result, old items)
   claim terminates
+
+  // One item is a range, which is much quicker to take.
+  if positions is [only] and 0 <= only < items.size {
+    return take_between(edit items, edit room, only, only + 1)
+  }
 
   // Valid positions never need the `min` here, or the `at < to_take` below.
   proof if is_valid { are_spread(positions, items.size) }
