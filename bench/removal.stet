@@ -77,11 +77,50 @@ fn keep_five(kind: Kind, is_handed_back: Bool) -> Int {
   }
 }
 
+// Makes ten maps or sets in turn and keeps them all, and fails if that takes over 100 MB.
+fn keep_ten<T>(make: concurrent fn() -> T, sum_of: concurrent fn(T) -> Int) -> Int {
+  tasks.isolated(limits: tasks.Limits { memory: 100_000_000 }, () => {
+    List.filled_by(10, _ => make()).sum(sum_of)
+  }) catch _ {
+    panic("the ten didn't fit")
+  }
+}
+
+const singly_size = 2_000_000
+
+// These cut 2 million keys down to five, one at a time, and then insert a batch.
+fn cut_map(batch: [Int]) -> FlatMap<Int, Int> {
+  entries = List.filled_by(singly_size, key => Entry<Int, Int> { key, value: key })
+  var map = FlatMap.of(entries, ascending)
+  for key in reverse 5..singly_size { map.remove(key, ascending) }
+  map.insert_batch(batch.map(key => Entry { key, value: key }), ascending)
+  map
+}
+
+fn cut_set(batch: [Int]) -> FlatSet<Int> {
+  var set = FlatSet.of(List.filled_by(singly_size, key => key), ascending)
+  for key in reverse 5..singly_size { set.remove(key, ascending) }
+  set.insert_batch(copy batch, ascending)
+  set
+}
+
 fn main() {
   time_removals()
   time_differences()
   for kind in Kind.all {
     report("five stay: {kind.name}", () => keep_five(kind, is_handed_back: false))
     report("five are handed back: {kind.name}", () => keep_five(kind, is_handed_back: true))
+  }
+
+  batches: List<List<Int>> = [[5], []]
+  for batch in batches {
+    report("ten maps are given {batch}", () => {
+      keep_ten(() => cut_map(batch), map => map.entries.sum(entry => entry.key))
+    })
+
+    report(
+      "ten sets are given {batch}",
+      () => keep_ten(() => cut_set(batch), set => set.keys.sum()),
+    )
   }
 }

@@ -65,4 +65,8 @@ five stay: batch 1000000
 five are handed back: batch 1000000
 five stay: by_test 1000000
 five are handed back: by_test 1000000
+ten maps are given [5] 150
+ten sets are given [5] 150
+ten maps are given [] 100
+ten sets are given [] 100
 END
