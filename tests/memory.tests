@@ -177,6 +177,75 @@ test "once room has been given back, keys come and go without moving the rest to
   }
 }
 
+type Step = insert_singly | remove_singly | insert_batch | cut(Kind) | merge_keys
+
+// The keys that a step adds or takes out are those from `low` up to `high`.
+fn Step.apply(self, edit set: FlatSet<Int>, edit map: FlatMap<Int, Int>, low: Int, high: Int) {
+  keys = List.filled_by(high - low, i => low + i)
+  match self {
+    :insert_singly => for key in keys {
+      set.insert(key, ascending)
+      map.insert(key, key, ascending)
+    }
+    :remove_singly => for key in reverse keys {
+      set.remove(key, ascending)
+      map.remove(key, ascending)
+    }
+    :insert_batch => {
+      map.insert_batch(keys.map(key => Entry { key, value: key }), ascending)
+      set.insert_batch(keys, ascending)
+    }
+    :cut(kind) => {
+      kind.cut_set(edit set, low, high)
+      kind.cut_map(edit map, low, high)
+    }
+    :merge_keys => {
+      _ = set.change_keys(ascending, key => min(key, low))
+      _ = map.change_keys(ascending, key => min(key, low))
+    }
+  }
+}
+
+// Takes the steps, each of which reaches most of the keys or all of them, and then a batch.
+fn after_history(seed: u64, steps: [Step]) -> (FlatSet<Int>, FlatMap<Int, Int>) {
+  var rng = random.new(seed), set = set_below(200), map = map_below(200)
+  for step in steps {
+    step.apply(edit set, edit map, rng.below(1 << rng.below(8)), 200)
+  }
+
+  keys = List.filled_by(rng.below(1 << rng.below(5)), _ => rng.below(20) - 5)
+  set.insert_batch(keys, ascending)
+  batch = keys.map(key => Entry { key, value: key })
+  if rng.below(2) == 0 {
+    map.insert_batch(batch, ascending)
+  } else {
+    map.insert_batch_with(batch, ascending, (edit sum, take more) => { sum += more })
+  }
+
+  (set, map)
+}
+
+// Room is kept for up to twice the keys, and a list that grew may have twice that.
+test "after any batch, memory is in proportion to the keys, whatever came before" (
+  seed: u64,
+  steps: [Step; 3],
+) {
+  size = after_history(seed, steps).0.size()
+  expect_little_spare_room(2 * (8 + 16) * size, 16 * 200, () => after_history(seed, steps))
+}
+
+test "a batch gives room back just when it leaves at most half of the most keys" {
+  (left, batch_size) = each((500, 0), (501, 0), (499, 1), (500, 1), (490, 10), (490, 11))
+  var set = set_below(1000), map = map_below(1000)
+  Step.remove_singly.apply(edit set, edit map, left, 1000)
+  Step.insert_batch.apply(edit set, edit map, left, left + batch_size)
+
+  // One more key only needs a new array if the room is gone.
+  is_given_back = left + batch_size <= 500
+  expect (sim.bytes_allocated(() => { set.insert(1000, ascending) }) > 0) == is_given_back
+  expect (sim.bytes_allocated(() => { map.insert(1000, 0, ascending) }) > 0) == is_given_back
+}
+
 test "when keys become the same, what stays and what's handed back keep little spare room" {
   kept = each(1, 5, 600, 995)
   expect_little_spare_room(8 * kept, 8000, () => {
