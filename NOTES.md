@@ -17,7 +17,7 @@ The rest are for a valid comparison that's the same in every call.
 8. A removal's test is asked exactly once about each entry, in ascending order.
 9. Big data stays cheap. Lookups and a range's ends take logarithmic time, a batch costs its sort and one merge, and an intersection is at most linear in the smaller side and logarithmic in the larger, in either order. A difference costs that and the copying of its result. Removing a batch costs its sort, an intersection and one pass.
 10. No removal shifts the array once for each key. Entries ahead of the lowest key taken out stay where they are, unless room is being given back, and a removal that finds nothing moves nothing.
-11. A batch, an intersection or a difference leaves memory in proportion to the keys in its result, and not to its input. Once a removal by range, batch or test has taken something out, what stays and what's handed back each keep memory in proportion to their own keys. So do they once `change_keys` has handed something back.
+11. After any batch is inserted, even an empty one, the memory kept is in proportion to the keys that are there, whatever I did before. An intersection or a difference leaves memory in proportion to the keys in its result, and not to its input. Once a removal by range, batch or test has taken something out, what stays and what's handed back each keep memory in proportion to their own keys. So do they once `change_keys` has handed something back.
 12. `change_keys` asks its function exactly once about each key that I had, from the first to the last, and about no other. That holds for any comparison.
 13. After `change_keys`, looking up an entry's new key finds the value that it had before, unchanged. The one exception is a value whose new key is also that of a later entry, and that value is handed back.
 14. If the new keys still strictly ascend, `change_keys` takes linear time and no extra memory. Otherwise it also costs a sort.
@@ -27,4 +27,4 @@ The rest are for a valid comparison that's the same in every call.
 
 ## Other rules
 - `insert_batch_with` calls `combine` in order of key, and for each key in the batch's order. Only a `combine` with side effects can tell that from one-by-one insertion.
-- `remove` doesn't give memory back. A removal by range, batch or test does, as does `change_keys`, if it takes something out and leaves at most half of the most keys that there have been since room was last given back.
+- `remove` doesn't give memory back. Inserting any batch does, if it leaves at most half of the most keys that there have been since room was last given back. So does a removal by range, batch or test, or `change_keys`, that takes something out.

@@ -200,6 +200,8 @@ pub fn FlatMap.insert_batch_with(
     (edit stored, take added) => combine(edit stored.value, take added.value),
     outcome,
   )
+
+  @room.give_back(edit @entries)
 }
 
 // Removes a key, which shifts all the later ones, and returns its value.

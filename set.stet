@@ -128,6 +128,7 @@ pub fn FlatSet.insert_batch(edit self, take batch: List<K>, before: fn(K, K) -> 
   }
 
   merge_batch(edit @keys, batch, key => key, before, (edit _stored, take _added) => {}, outcome)
+  @room.give_back(edit @keys)
 }
 
 // Removes a key, which shifts all the later ones. Returns false if it wasn't there.
