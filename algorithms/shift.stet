@@ -27,8 +27,11 @@ pub spec fn woven<T: Any>(items: [T], arrivals: [Arrival<T>]) -> [T] {
 
 // Puts each arrival in its place, in one pass over the items from the first of those places on.
 pub fn admit<T: Any>(edit items: List<T>, take arrivals: List<Arrival<T>>) {
-  proved require are_in_order(arrivals, items.size)
-  claim identical(items, woven(old items, old arrivals))
+  require every arrival in arrivals { arrival.place < items.size }
+
+  spec is_valid = are_in_order(old arrivals, old items.size)
+
+  claim if is_valid { identical(items, woven(old items, old arrivals)) }
 
   // std shifts a list about twice as fast as generic code can, and allocates nothing to do it.
   if arrivals.size > 8 or (arrivals.size > 2 and items.size - arrivals[0].place > 64) {
@@ -37,8 +40,10 @@ pub fn admit<T: Any>(edit items: List<T>, take arrivals: List<Arrival<T>>) {
   }
 
   while arrivals.pop() is some(last) {
-    invariant are_in_order(arrivals, items.size)
-      and identical(woven(items, arrivals), woven(old items, old arrivals))
+    invariant if is_valid {
+      are_in_order(arrivals, items.size)
+        and identical(woven(items, arrivals), woven(old items, old arrivals))
+    }
 
     items.insert(last.place, take last.item)
   }
@@ -49,11 +54,12 @@ pub fn admit<T: Any>(edit items: List<T>, take arrivals: List<Arrival<T>>) {
 // `carried` has the items that belong from `at` on, ahead of the stored ones that are still there.
 // Each round puts them down, and lifts those that they replace and any arrivals among those.
 fn admit_in_rounds<T: Any>(edit items: List<T>, take arrivals: List<Arrival<T>>) {
-  proved require arrivals.size > 0 and are_in_order(arrivals, items.size)
+  require arrivals.size > 0, every arrival in arrivals { arrival.place < items.size }
 
+  spec is_valid = are_in_order(old arrivals, old items.size)
   spec wanted = woven(old items, old arrivals)
 
-  claim identical(items, wanted)
+  claim if is_valid { identical(items, wanted) }
   claim terminates
 
   var carried = List<T>(), lifted = List<T>()
@@ -65,15 +71,20 @@ fn admit_in_rounds<T: Any>(edit items: List<T>, take arrivals: List<Arrival<T>>)
   first = arrivals.pop() else never
   stored = items.size
   var at = first.place, next_place = arrivals.last()?.place else stored
-  proof stretch_is_shifted(old items, old arrivals, 0, 0, at)
-  proof arrival_is_placed(old items, old arrivals, 0)
+  proof if is_valid { stretch_is_shifted(old items, old arrivals, 0, 0, at) }
+  proof if is_valid { arrival_is_placed(old items, old arrivals, 0) }
   carried.push(take first.item)
   while at < stored {
     invariant next_place <= stored <= items.size and (carried.size > 0 or at >= stored)
+    invariant every arrival in arrivals { arrival.place < stored }
+    invariant arrivals.size == 0 or (at < stored and next_place < stored)
     invariant lifted.size == 0 and (at == stored or items.size == stored)
-    invariant are_waiting(arrivals, old arrivals, at, next_place, stored)
-    invariant items.size + carried.size + arrivals.size == wanted.size
-    invariant is_settled(items, at + items.size - stored, carried, [], old items, wanted)
+    invariant if is_valid { are_waiting(arrivals, old arrivals, at, next_place, stored) }
+    invariant if is_valid { items.size + carried.size + arrivals.size == wanted.size }
+    invariant if is_valid {
+      is_settled(items, at + items.size - stored, carried, [], old items, wanted)
+    }
+
     decreases stored - at
 
     spec round_start = at
@@ -81,7 +92,9 @@ fn admit_in_rounds<T: Any>(edit items: List<T>, take arrivals: List<Arrival<T>>)
     if step <= next_place - at {
       room = max(step, min(block_size, next_place - at))
       size = room - room % step
-      proof stretch_is_shifted(old items, old arrivals, carried.size, at, at + size)
+      proof if is_valid {
+        stretch_is_shifted(old items, old arrivals, carried.size, at, at + size)
+      }
 
       shift_block(edit items[at..], size, edit carried, edit lifted)
       at += size
@@ -91,23 +104,35 @@ fn admit_in_rounds<T: Any>(edit items: List<T>, take arrivals: List<Arrival<T>>)
       invariant next_place <= stored <= items.size and round_start <= at
       invariant if at == round_start { carried.size > 0 } else { lifted.size > 0 }
       invariant items.size == stored
-      invariant are_waiting(arrivals, old arrivals, at, next_place, stored)
-      invariant stored + carried.size + lifted.size + arrivals.size == wanted.size
-      invariant is_settled(items, at, carried, lifted, old items, wanted)
+      invariant arrivals.size == 0 or (at < stored and next_place < stored)
+      invariant if is_valid { are_waiting(arrivals, old arrivals, at, next_place, stored) }
+      invariant if is_valid {
+        stored + carried.size + lifted.size + arrivals.size == wanted.size
+      }
 
-      while next_place == at and arrivals.pop() is some(next) {
+      invariant if is_valid { is_settled(items, at, carried, lifted, old items, wanted) }
+
+      while next_place <= at and arrivals.pop() is some(next) {
         invariant next_place <= stored and (at == round_start or lifted.size > 0)
-        invariant are_waiting(arrivals, old arrivals, at, next_place, stored)
-        invariant stored + carried.size + lifted.size + arrivals.size == wanted.size
-        invariant is_settled(items, at, carried, lifted, old items, wanted)
+        invariant arrivals.size == 0 or next_place < stored
+        invariant if is_valid { are_waiting(arrivals, old arrivals, at, next_place, stored) }
+        invariant if is_valid {
+          stored + carried.size + lifted.size + arrivals.size == wanted.size
+        }
 
-        proof arrival_is_placed(old items, old arrivals, carried.size + lifted.size)
+        invariant if is_valid { is_settled(items, at, carried, lifted, old items, wanted) }
+
+        proof if is_valid {
+          arrival_is_placed(old items, old arrivals, carried.size + lifted.size)
+        }
 
         lifted.push(take next.item)
         next_place = arrivals.last()?.place else stored
       }
 
-      proof stretch_is_shifted(old items, old arrivals, carried.size + lifted.size, at, at + 1)
+      proof if is_valid {
+        stretch_is_shifted(old items, old arrivals, carried.size + lifted.size, at, at + 1)
+      }
 
       item = carried.pop() else break
       lifted.push(replace(edit items[at], item))
@@ -117,8 +142,13 @@ fn admit_in_rounds<T: Any>(edit items: List<T>, take arrivals: List<Arrival<T>>)
     while carried.pop() is some(item) {
       invariant stored <= items.size
         and (at == stored or (carried.size == 0 and items.size == stored))
-      invariant items.size + carried.size + lifted.size + arrivals.size == wanted.size
-      invariant is_settled(items, at + items.size - stored, carried, lifted, old items, wanted)
+      invariant if is_valid {
+        items.size + carried.size + lifted.size + arrivals.size == wanted.size
+      }
+
+      invariant if is_valid {
+        is_settled(items, at + items.size - stored, carried, lifted, old items, wanted)
+      }
 
       items.push(item)
     }
@@ -128,8 +158,10 @@ fn admit_in_rounds<T: Any>(edit items: List<T>, take arrivals: List<Arrival<T>>)
   }
 
   while carried.pop() is some(item) {
-    invariant items.size + carried.size == wanted.size
-    invariant is_settled(items, items.size, carried, [], old items, wanted)
+    invariant if is_valid { items.size + carried.size == wanted.size }
+    invariant if is_valid {
+      is_settled(items, items.size, carried, [], old items, wanted)
+    }
 
     items.push(item)
   }
