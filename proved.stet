@@ -30,6 +30,8 @@ pub fn use_map(edit map: FlatMap<Key, Int>, a: Key, b: Key, value: Int) {
   map.remove(b, by_rank)
 }
 
+pub fn give_up(take map: FlatMap<Key, Int>) -> List<Entry<Key, Int>> { map.into_entries() }
+
 // A function that returns a place can't have claims of its own, so this has the one for `get`.
 pub fn look_up(map: FlatMap<Key, Int>, key: Key) -> Int? {
   claim if map.is_ascending(by_rank) {
@@ -127,14 +129,15 @@ pub proof fn difference_is_the_rest(
   other: FlatSet<Key>,
 ) {
   require map.is_ascending(by_rank), set.is_ascending(by_rank), other.is_ascending(by_rank)
-  claim is_permutation(
-    set.intersection(other, by_rank).keys + set.difference(other, by_rank).keys,
-    set.keys,
-  )
-  claim is_permutation(
-    map.restricted_to(other, by_rank).entries + map.difference(other, by_rank).entries,
-    map.entries,
-  )
+  claim if set.intersection(other, by_rank) returns common
+      and set.difference(other, by_rank) returns rest {
+    is_permutation(common.keys + rest.keys, set.keys)
+  }
+
+  claim if map.restricted_to(other, by_rank) returns common
+      and map.difference(other, by_rank) returns rest {
+    is_permutation(common.entries + rest.entries, map.entries)
+  }
 }
 
 // The second comparison could be any at all, valid or not, since `pairs` lists where it says yes.
