@@ -75,3 +75,38 @@ asked about 6
 asked about 9
 [-9, -6]
 END
+
+# Values that must be finished, with a `combine` that has a side effect.
+cat > main.stet <<'END'
+must not panic
+
+import local/flatsorted { Entry, FlatMap }
+
+unique type Hold { car: Int } must finish
+
+fn finish(take hold: Hold) {
+  Hold { car } = take hold
+  Console.print("finished {car}")
+}
+
+fn main() {
+  var holds = FlatMap<Int, Hold>.new()
+  holds.insert_batch_with(
+    [Entry { key: 6, value: Hold { car: 1 } }, Entry { key: 6, value: Hold { car: 2 } }],
+    (a, b) => a < b,
+    (edit _stored, take added) => finish(added),
+  )
+
+  taken = holds.remove_batch([6, 9], (a, b) => a < b)
+  for entry in take taken.into_entries() { finish(take entry.value) }
+  for entry in take holds.into_entries() { finish(take entry.value) }
+}
+END
+
+stet prove main.stet
+stet build main.stet -o main
+./main > answers
+diff - answers <<'END'
+finished 2
+finished 1
+END
