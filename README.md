@@ -146,17 +146,21 @@ With a valid comparison that's the same in every call:
 Even with a comparison that isn't valid, or isn't the one that built the map or set:
 - After a removal by range, batch or test, each entry is either still there or handed back, and never both.
 - After `change_keys`, so is each new key and each value, though a value may then be with another entry's key.
+- `into_entries` gives exactly the map's entries, in their order.
 - `change_keys` asks about each stored key once, from the first to the last, and about no other. That's proved with a function whose one side effect is to list what it's asked.
+
+The compiler's types show that no call can drop a value that must be finished, and what each result may outlive. That holds for every type, comparison and function.
 
 `stet add` proves again that the package never panics, which takes a few minutes the first time.
 
 ## What's only tested
 - The costs. Tests count the comparisons of lookups, ranges, batches, removals, changes of keys, intersections and differences. Lookups and ranges go up to 2 million keys, and intersections to 70,000 on the smaller side. test/moves.sh limits the work of a batch or a removal, so that it can't shift the array once for each key, or move entries ahead of the lowest that it adds or takes out, unless it gives room back. It also keeps the work of moving every key up linear, and that of taking out one entry within one and a half times that of `remove`, which test/window.sh checks by the clock. test/intersection_work.sh limits that of an intersection, and of a small side minus a large one, so that they can't copy or walk the larger side.
-- The memory that a batch, a removal, an intersection or a difference leaves behind, and that `==` ignores spare room.
+- The memory that a batch, a removal, an intersection or a difference leaves behind, that `into_entries` copies nothing, and that `==` ignores spare room.
 - That `change_keys` allocates nothing if the keys keep their order, the memory that it leaves behind if they become the same, and the order of what it hands back.
 - That `remove_where` asks about each entry once, in ascending order.
 - Other functions for `combine` and `make`. They run the code that's proved above.
-- Other functions that have side effects, such as one that takes new keys from a counter, and keys and values that are borrowed or can't be copied.
+- Other functions that have side effects, such as one that takes new keys from a counter, keys and values that are borrowed or can't be copied, and values that must be finished.
+- Which programs are refused. test/refused.sh tries to ignore what `change_keys` hands back, and to drop a value that must be finished. test/ignorable.sh checks that only an insertion's or a removal's result may be ignored.
 - That `insert_batch_with` stores each value or gives it to `combine`, even if the comparison isn't valid. `insert` and `insert_batch` may then overwrite another key's value.
 
 test/answers.sh also checks the answers of bench/load.stet, bench/odd.stet and bench/removal.stet at full size, and test/rekey.sh those of bench/rekey.stet. slow/install.sh adds the package to a new project and builds with it. `stet test` doesn't run that one, so run it from this folder after changing a claim.
