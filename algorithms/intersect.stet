@@ -218,6 +218,7 @@ fn leapfrog<A: Any, B: Any, K, R: Any>(
       identical(made + scanned(small, large, i, j, small_key, large_key, before, make), wanted)
     }
 
+    // No item of the large side that's been passed can match a later key.
     invariant if is_valid and i < small.size {
       belongs_within(large, j, large.size, small_key(small[i]), large_key, before)
     }
@@ -225,10 +226,8 @@ fn leapfrog<A: Any, B: Any, K, R: Any>(
     decreases small.size + large.size - i - j
 
     // A run of ties has a loop of its own, which keeps all that it needs in registers.
-    spec passed = i + j
     var is_behind = false
     while i < small.size and j < large.size {
-      invariant passed <= i + j
       invariant if is_valid {
         identical(made + scanned(small, large, i, j, small_key, large_key, before, make), wanted)
       }
@@ -297,7 +296,6 @@ fn search_in_groups<A: Any, B: Any, K, R: Any>(
 
   var made = List<R>(), done: Size = 0, start: Size = 0
   while done < small.size and start < large.size {
-    invariant done <= small.size and start <= large.size
     invariant if is_valid {
       identical(made + scanned(small, large, done, 0, small_key, large_key, before, make), wanted)
     }
@@ -316,7 +314,6 @@ fn search_in_groups<A: Any, B: Any, K, R: Any>(
     // Each key belongs at its position, or at most `span` places after it.
     var positions = [start; group_size], span = end - start
     while span > 0 {
-      invariant every n in 0..group.size { start <= positions[n] and positions[n] + span <= end }
       invariant if is_valid {
         every n in 0..group.size {
           high = positions[n] + span
