@@ -77,8 +77,8 @@ Here n is the size of the map or set, or of the larger side, and m is that of th
 - **A slice** is a plain `[Entry<K, V>]` or `[K]` that borrows the array, so nothing is copied. It's empty if the ends are the wrong way round.
 - **An intersection** costs the same whichever side comes first, and its keys are copied from the first.
 - **A batch** only moves the entries from its lowest new key on, so it's cheap to append later keys or to change the values of keys that are there. It works in place, with temporary memory in proportion to the batch. As with any list, new keys now and then make the array outgrow its room and move as a whole. The room that it keeps goes by the number of keys, however often the batch repeats them. Any batch, even an empty one, also gives spare room back on the same terms as a removal (below), which then moves all the entries.
-- **A removal by range, batch or test** hands back the stored keys and values that it took out, as a new map or set, which you may ignore if they can be copied. It only moves the entries from the lowest key that it takes out on, with temporary memory in proportion to the batch or to what it takes. If that leaves at most half of the most keys that there have been since room was last given back, it gives the spare room back, which moves the rest. `remove` keeps its room, and so does a removal that finds nothing. To get it back, insert an empty batch.
-- **Taking out one entry** by a range or a small batch takes about as long as `remove`, and at most one and a half times as long once a few thousand entries follow it. With fewer, the searches and the result's allocation show, at up to a few hundred nanoseconds. **For a few keys, `remove` on each still beats a batch:** up to about 8 keys at the front or 16 all over, and among 10 million entries up to 2 or 6. It beats a range only for 2 keys.
+- **A removal by range, batch or test** hands back the stored keys and values that it took out, as a new map or set, which you may ignore if they can be copied. It only moves the entries from the lowest key that it takes out on, with temporary memory in proportion to the batch or to what it takes. If that leaves at most half of the most keys that there have been since room was last given back, it gives the spare room back, which moves the rest. `remove` keeps its room, and so does a removal that finds nothing. The next batch, even an empty one, gives that back on these terms.
+- **Taking out one entry** by a range or a small batch takes about as long as `remove`, and at most one and a half times as long once a few thousand entries follow it. With fewer, the searches and the result's allocation show, at up to a few hundred nanoseconds. **For a few keys, `remove` on each still beats a batch:** among 86,400 entries, up to about 8 keys at the front or 16 all over, and among 10 million up to 2 or 6. It beats a range only for 2 keys.
 - **`change_keys`** needs no extra memory if the new keys still strictly ascend, as when times all move by an hour. Otherwise it sorts them, with temporary memory in proportion to the whole map or set. The function is given the old key to keep, so it can also edit that and give it back, as in `(take key) => { … }`.
 - **If `change_keys` makes keys the same,** they count as a repeated key: the first stays, with the last value, just as `of` would have it. It returns a list of the others in ascending order, on a map each with the value that it replaced. So rounding 6=a, 9=b, 12=c down to tens leaves 0=b, 10=c and hands back 0=a. Those keys and values would otherwise be lost, so you have to use the list or write `_ =`, on a set as on a map. Spare room is given back as for a removal.
 - **`==`** compares two maps' entries, or two sets' keys. To use a whole map or set as a key of std's `Map` or `Set`, use its `entries` or `keys`.
@@ -149,7 +149,7 @@ Even with a comparison that isn't valid, or isn't the one that built the map or 
 - `into_entries` gives exactly the map's entries, in their order.
 - `change_keys` asks about each stored key once, from the first to the last, and about no other. That's proved with a function whose one side effect is to list what it's asked.
 
-The compiler's types show that no call can drop a value that must be finished, and what each result may outlive. That holds for every type, comparison and function.
+The compiler's types show that no call can drop a value that must be finished, and what each result may outlive. That holds for every type, comparison and function, though a panic in a function of yours finishes nothing.
 
 `stet add` proves again that the package never panics, which takes a few minutes the first time.
 
