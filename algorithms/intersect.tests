@@ -1,6 +1,6 @@
 // Lists that are long enough to take the tuned paths.
 import random
-import /tests/plain
+import ../tests/plain
 
 // The other half of each item shows which side it came from, and where.
 fn matched(left: [Int], right: [Int]) -> List<((Int, Int), (Int, Int))> {

@@ -12,7 +12,7 @@ cost() {
 # In each of a run's calls, a key of the smaller side takes about 12 units for each halving of the
 # ratio of the sizes, and up to 30 besides. The lower limit shows that they're made.
 check_run() {
-  run=$1 calls=$2 name="$1, $3" sides="$4, $5" count=$5 halvings=$6
+  run=$1 calls=$2 name="$1, $3" sides="$4, $5" count=$4 halvings=$6
   with=$(cost "$run($sides, true)")
   without=$(cost "$run($sides, false)")
   work=$(((with - without) / calls))
@@ -29,11 +29,11 @@ check() {
 }
 
 # The larger side has 400,000 keys, from 0 to 799,998.
-#                                      step  count  halvings
-check "no keys"                           1      0   0
-check "one key"                           1      1  19
-check "a few keys all over"            7999    100  12
-check "over a block, all over"         2665    300  11
-check "over a block, at the start"        3    300  11
-check "just too many for groups"         63  12501   5
-check "enough to take a sample"          11  70000   3
+#                                      count   step  halvings
+check "no keys"                            0      1   0
+check "one key"                            1      1  19
+check "a few keys all over"              100   7999  12
+check "over a block, all over"           300   2665  11
+check "over a block, at the start"       300      3  11
+check "just too many for groups"       12501     63   5
+check "enough to take a sample"        70000     11   3

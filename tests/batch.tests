@@ -1,7 +1,7 @@
 // Batches that are long enough, or far enough from the end, to take the tuned paths.
 import flatsorted { Entry, FlatMap, FlatSet }
 import random
-import ./model { join }
+import ./helpers { join }
 import ./plain { Labeled, by_rank }
 
 // Each key's label has its position, and the number of keys that were stored when it came. So no

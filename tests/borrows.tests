@@ -1,8 +1,7 @@
 // What a result may outlive, when the keys and values are borrowed. A call that borrows too much
 // stops this file from building.
 import flatsorted { Entry, FlatMap, FlatSet }
-
-fn alphabetical(a: Str, b: Str) -> Bool { a < b }
+import ./helpers { alphabetical }
 
 fn words_of(text: Str) -> FlatSet<Str> { FlatSet.of(text.words().list(), alphabetical) }
 
@@ -77,13 +76,13 @@ fn initials_of(text: Str) -> Initials {
   FlatMap.of(text.words().map(word => Entry { key: word, value: word[..1] }), alphabetical)
 }
 
-fn shown(entries: [Entry<Str, Str>]) -> Text { entries.map(entry => entry.value).join("") }
+fn joined_values(entries: [Entry<Str, Str>]) -> Text { entries.map(entry => entry.value).join("") }
 
 test "what comes only from a map can outlive whatever else the call was lent" {
   map = initials_of("rain wind fog sun")
-  expect ranges_of_map(map).map(shown) == ["f", "fr"]
+  expect ranges_of_map(map).map(joined_values) == ["f", "fr"]
   expect values_of_map(map) == [some("f"), some("r")]
-  expect parts_of_map(map).map(part => shown(part.entries)) == ["fr", "sw"]
-  expect cuts_of_map(initials_of("f e d c b a")).map(cut => shown(cut.entries))
+  expect parts_of_map(map).map(part => joined_values(part.entries)) == ["fr", "sw"]
+  expect cuts_of_map(initials_of("f e d c b a")).map(cut => joined_values(cut.entries))
     == ["a", "b", "c", "f", "e", "d"]
 }

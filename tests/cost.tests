@@ -2,7 +2,7 @@
 import flatsorted { Entry, FlatMap, FlatSet }
 import random
 import sim
-import ./model { ascending }
+import ./helpers { ascending, entries_of, map_of, multiples }
 
 type Counter { calls: Int = 0 }
 
@@ -13,17 +13,11 @@ fn Counter.before(edit self, a: Int, b: Int) -> Bool {
 
 fn halvings(size: Int) -> Int { u64(size).bit_width() }
 
-fn multiples(count: Int, step: Int, start: Int = 0) -> FlatSet<Int> {
-  FlatSet.of(List.filled_by(count, i => start + i * step), ascending)
-}
-
-fn entries_of(keys: [Int]) -> List<Entry<Int, Int>> { keys.map(key => Entry { key, value: key }) }
-
 // From 524,288 keys on, a search ends in a window of a fixed size.
 test "a lookup, or finding one end of a range, takes one binary search" {
   size = each(0, 1, 2, 1000, 20_000, 2_000_000)
   set = multiples(size, 2)
-  map = FlatMap.of(entries_of(set.keys), ascending)
+  map = map_of(set.keys)
   for key in [-1, 0, 1, size, size + 1, 2 * size - 2, 2 * size] {
     var counters = [Counter {}; 6]
     _ = set.has(key, (a, b) => counters[0].before(a, b))
@@ -59,7 +53,7 @@ test "a batch of later keys doesn't visit the earlier ones" {
 
 // `of` leaves no spare room, so making any would move every entry to a new array.
 test "a correction doesn't move the entries to a new array" {
-  var map = FlatMap.of(entries_of(multiples(20_000, 2).keys), ascending)
+  var map = map_of(multiples(20_000, 2).keys)
   batch = entries_of(each([0], [20_000], [39_998], [39_998, 39_998], [39_998, 0]))
   expect sim.bytes_allocated(() => map.insert_batch(batch, ascending)) <= 256
 }
@@ -70,8 +64,8 @@ fn intersection_cost(one: FlatSet<Int>, other: FlatSet<Int>) -> Int {
 }
 
 fn cost_in_order(first: FlatSet<Int>, second: FlatSet<Int>) -> Int {
-  first_map = FlatMap.of(entries_of(first.keys), ascending)
-  second_map = FlatMap.of(entries_of(second.keys), ascending)
+  first_map = map_of(first.keys)
+  second_map = map_of(second.keys)
   var sets = Counter {}, maps = Counter {}, mixed = Counter {}
   _ = first.intersection(second, (a, b) => sets.before(a, b))
   _ = first_map.intersection(second_map, (a, b) => maps.before(a, b), (x, y) => x + y)
@@ -161,7 +155,7 @@ test "removing a batch takes its sort, a look for repeats, and an intersection" 
   sorted.sort_with((a, b) => sorting.before(a, b))
   _ = set.intersection(FlatSet.of(batch, ascending), (a, b) => intersecting.before(a, b))
 
-  var map = FlatMap.of(entries_of(set.keys), ascending), counters = [Counter {}; 2]
+  var map = map_of(set.keys), counters = [Counter {}; 2]
   set.remove_batch(batch, (a, b) => counters[0].before(a, b))
   map.remove_batch(batch, (a, b) => counters[1].before(a, b))
   expect counters.all(
@@ -170,7 +164,7 @@ test "removing a batch takes its sort, a look for repeats, and an intersection" 
 }
 
 test "a day's readings, and then a batch, come out of 10 million" {
-  var map = FlatMap.of(entries_of(multiples(10_000_000, 1).keys), ascending), counter = Counter {}
+  var map = map_of(multiples(10_000_000, 1).keys), counter = Counter {}
   expect map.remove_before(86_400, (a, b) => counter.before(a, b)).size() == 86_400
   expect counter.calls < 100 and map.size() == 9_913_600
 
@@ -181,7 +175,7 @@ test "a day's readings, and then a batch, come out of 10 million" {
 }
 
 test "removing a range takes one binary search for each end" {
-  var set = multiples(20_000, 1), map = FlatMap.of(entries_of(set.keys), ascending)
+  var set = multiples(20_000, 1), map = map_of(set.keys)
   var counter = Counter {}
   set.remove_range(5000, 6000, (a, b) => counter.before(a, b))
   map.remove_range(5000, 6000, (a, b) => counter.before(a, b))
@@ -195,7 +189,7 @@ test "removing a range takes one binary search for each end" {
 }
 
 test "10 million times move by an hour, with one comparison each and no memory" {
-  var map = FlatMap.of(entries_of(multiples(10_000_000, 1).keys), ascending), counter = Counter {}
+  var map = map_of(multiples(10_000_000, 1).keys), counter = Counter {}
   bytes = sim.bytes_allocated(() => {
     _ = map.change_keys((a, b) => counter.before(a, b), time => time + 3600)
   })

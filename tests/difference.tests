@@ -1,14 +1,12 @@
 // intersection.tests also takes the differences of the sets that it compares with a scan.
 import flatsorted { Entry, FlatMap, FlatSet }
-import ./model { Key, ascending, by_rank }
+import ./helpers { alphabetical, ascending, ignoring_case, new_log, shown }
+import ./model { Key, by_rank }
 
 test "a map minus a set has the other entries, and changes neither" {
-  readings = [(6, "a"), (9, "b"), (12, "c"), (15, "d")]
-  entries = readings.map(((key, value)) => Entry<Int, Text> { key, value })
-  (log, set) = (FlatMap.of(entries, ascending), FlatSet<Int>.of([9, 10, 15], ascending))
-  expect log.difference(set, ascending).entries
-    == [Entry { key: 6, value: "a" }, Entry { key: 12, value: "c" }]
-  expect log.entries == entries and set.keys == [9, 10, 15]
+  (log, set) = (new_log(), FlatSet<Int>.of([9, 10, 15], ascending))
+  expect shown(log.difference(set, ascending).entries) == "6=a 12=c"
+  expect shown(log.entries) == "6=a 9=b 12=c 15=d" and set.keys == [9, 10, 15]
 }
 
 test "a set minus itself is empty, and minus an empty set is the same" (keys: List<Key>) {
@@ -16,8 +14,6 @@ test "a set minus itself is empty, and minus an empty set is the same" (keys: Li
   expect set.difference(set, by_rank).is_empty()
   expect set.difference(FlatSet.new(), by_rank) == set
 }
-
-fn ignoring_case(a: Text, b: Text) -> Bool { a.lower_ascii() < b.lower_ascii() }
 
 test "the comparison decides which keys are the same" {
   first = FlatSet<Text>.of(["Fog", "rain", "Wind"], ignoring_case)
@@ -34,8 +30,6 @@ test "a difference has just what an intersection leaves out" (
   common = map.restricted_to(set, by_rank).entries
   expect map.difference(set, by_rank).entries == map.entries.filter(entry => not common.has(entry))
 }
-
-fn alphabetical(a: Str, b: Str) -> Bool { a < b }
 
 fn without_articles(words: FlatSet<Str>) -> FlatSet<Str> {
   articles: Text = "a an the"

@@ -1,7 +1,7 @@
 // The claims leave out closures that have side effects, which can tell when they're called.
 import flatsorted { Entry, FlatMap, FlatSet }
 import random
-import ./model { ascending }
+import ./helpers { ascending, map_of }
 import ./plain
 
 fn any_keys(edit rng: random.Rng) -> List<Int> {
@@ -61,7 +61,7 @@ test "each key is asked about once, in order, and the answers give the map that 
 ) {
   var rng = random.new(seed), answers = List<Entry<Int, Int>>()
   var set = FlatSet.of(any_keys(edit rng), ascending)
-  var map = FlatMap.of(set.keys.map(key => Entry { key, value: key }), ascending)
+  var map = map_of(set.keys)
   (keys, spread) = (set.keys, 1 << rng.below(20))
   left_over = map.change_keys(ascending, key => {
     answer = key + rng.below(spread)

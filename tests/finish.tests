@@ -1,7 +1,7 @@
 // Values that must be finished. test/refused.sh checks that a caller can't drop one.
 import flatsorted { Entry, FlatMap, FlatSet }
 import random
-import ./model { ascending }
+import ./helpers { ascending, pairs }
 
 unique type Hold { car: Int } must finish
 
@@ -23,12 +23,12 @@ fn Desk.finish_any(edit self, take found: Hold?) -> Int? {
 }
 
 fn Desk.finish_all(edit self, take entries: List<Entry<Int, Hold>>) -> List<(Int, Int)> {
-  cars = pairs(entries)
+  cars = cars_of(entries)
   for entry in take entries { @finish(take entry.value) }
   cars
 }
 
-fn pairs(entries: [Entry<Int, Hold>]) -> List<(Int, Int)> {
+fn cars_of(entries: [Entry<Int, Hold>]) -> List<(Int, Int)> {
   entries.map(entry => (entry.key, entry.value.car))
 }
 
@@ -49,11 +49,11 @@ test "each of six holds on cars is finished exactly once" {
   holds.insert_batch_with(batch, ascending, (edit _stored, take added) => desk.finish(added))
   expect desk.finished == [2, 6]
   expect holds.get(9, ascending)?.car == 4
-  expect pairs(holds.range(9, 15, ascending)) == [(9, 4), (12, 3)]
+  expect cars_of(holds.range(9, 15, ascending)) == [(9, 4), (12, 3)]
 
   expect desk.finish_all(holds.remove_batch([12, 20], ascending).into_entries()) == [(12, 3)]
   expect desk.finish_all(holds.change_keys(ascending, time => time / 10 * 10)) == [(0, 1)]
-  expect pairs(holds.entries) == [(0, 4), (10, 5)]
+  expect cars_of(holds.entries) == [(0, 4), (10, 5)]
   expect desk.finish_all(holds.remove_from(10, ascending).into_entries()) == [(10, 5)]
   expect desk.finish_all(holds.into_entries()) == [(0, 4)]
   expect desk.finished == [2, 6, 3, 1, 5, 4]
@@ -77,10 +77,6 @@ type Step =
   | remove_where
   | change_keys
 
-fn plain_pairs(entries: [Entry<Int, Int>]) -> List<(Int, Int)> {
-  entries.map(entry => (entry.key, entry.value))
-}
-
 fn Twins.next_car(edit self) -> Int {
   @issued += 1
   @issued - 1
@@ -95,7 +91,7 @@ fn Twins.add_batch(edit self, keys: [Int]) {
 }
 
 fn Twins.expect_taken(edit self, take holds: Holds, cars: FlatMap<Int, Int>) {
-  expect @desk.finish_all(holds.into_entries()) == plain_pairs(cars.entries)
+  expect @desk.finish_all(holds.into_entries()) == pairs(cars.entries)
 }
 
 fn Twins.apply(edit self, step: Step, a: Int, b: Int, keys: [Int]) {
@@ -138,28 +134,28 @@ fn Twins.apply(edit self, step: Step, a: Int, b: Int, keys: [Int]) {
     :change_keys => {
       left_over = @holds.change_keys(ascending, key => (key + a) % (b + 1))
       expect @desk.finish_all(left_over)
-        == plain_pairs(@cars.change_keys(ascending, key => (key + a) % (b + 1)))
+        == pairs(@cars.change_keys(ascending, key => (key + a) % (b + 1)))
     }
   }
 }
 
 fn Twins.expect_same_lookups(self, a: Int, b: Int, set: FlatSet<Int>) {
-  expect pairs(@holds.entries) == plain_pairs(@cars.entries)
+  expect cars_of(@holds.entries) == pairs(@cars.entries)
   expect @holds.size() == @cars.size() and @holds.is_empty() == @cars.is_empty()
   expect @holds.get(a, ascending)?.car == @cars.get(a, ascending)
   expect @holds.find(a, ascending) == @cars.find(a, ascending)
   expect @holds.lower_bound(a, ascending) == @cars.lower_bound(a, ascending)
   expect @holds.upper_bound(a, ascending) == @cars.upper_bound(a, ascending)
-  expect pairs(@holds.range(a, b, ascending)) == plain_pairs(@cars.range(a, b, ascending))
-  expect pairs(@holds.range_inclusive(a, b, ascending))
-    == plain_pairs(@cars.range_inclusive(a, b, ascending))
+  expect cars_of(@holds.range(a, b, ascending)) == pairs(@cars.range(a, b, ascending))
+  expect cars_of(@holds.range_inclusive(a, b, ascending))
+    == pairs(@cars.range_inclusive(a, b, ascending))
 
   // These only read the holds.
   expect @holds.intersection(@holds, ascending, (mine, _) => mine.car) == @cars
   expect @holds.map_common(@holds, ascending, (_, theirs) => (theirs.key, theirs.value.car))
-    == plain_pairs(@cars.entries)
+    == pairs(@cars.entries)
   expect @holds.map_common_with_set(set, ascending, (entry, key) => (key, entry.value.car))
-    == plain_pairs(@cars.restricted_to(set, ascending).entries)
+    == pairs(@cars.restricted_to(set, ascending).entries)
 }
 
 test "holds act as any other values do, and each is finished exactly once" (

@@ -1,6 +1,7 @@
 import flatsorted { Entry, FlatMap, FlatSet }
 import random
-import ./model { Key, ascending, by_rank, keys_of_bits }
+import ./helpers { Ticket, alphabetical, ascending, by_number, keys_of_bits }
+import ./model { Key, by_rank }
 
 fn expect_same_as_scan(a: FlatSet<Int>, b: FlatSet<Int>) {
   members = Set.of(b.keys)
@@ -95,17 +96,11 @@ test "maps intersect as a scan says" (first: List<Entry<Key, Text>>, second: Lis
     == pairs.map(((mine, theirs)) => (mine, theirs.key))
 }
 
-unique type Badge { number: Int }
-
-fn by_number(a: Badge, b: Badge) -> Bool { a.number < b.number }
-
 test "keys that can't be copied can still be matched" {
-  a = FlatSet.of([1, 2, 3].map(number => Badge { number }), by_number)
-  b = FlatSet.of([4, 3, 1].map(number => Badge { number }), by_number)
+  a = FlatSet.of([1, 2, 3].map(number => Ticket { number }), by_number)
+  b = FlatSet.of([4, 3, 1].map(number => Ticket { number }), by_number)
   expect a.map_common(b, by_number, (mine, _) => mine.number) == [1, 3]
 }
-
-fn alphabetical(a: Str, b: Str) -> Bool { a < b }
 
 test "keys that borrow from a text can be intersected" {
   text: Text = "the cat sat|on the cat"

@@ -1,6 +1,7 @@
 import flatsorted { Entry, FlatMap }
 import random
-import ./model { Change, Key, Model, Removal, ascending, by_rank, join }
+import ./helpers { Ticket, ascending, by_number, ignoring_case, join }
+import ./model { Change, Key, Model, Removal, by_rank }
 
 test "an empty map has nothing to find or remove" {
   var map = FlatMap<Int, Text>.new()
@@ -15,8 +16,6 @@ test "a repeated key keeps its first spelling and its last value" {
   expect map.insert("OSLO", 3, ignoring_case) == 1
   expect map.entries == [Entry { key: "bergen", value: 2 }, Entry { key: "Oslo", value: 3 }]
 }
-
-fn ignoring_case(a: Text, b: Text) -> Bool { a.lower_ascii() < b.lower_ascii() }
 
 test "the comparison decides the order" {
   var map = FlatMap<Int, Bool>.new()
@@ -145,10 +144,6 @@ test "long batches give the same map as single insertions" {
     expect batched.entries == one_by_one.entries
   }
 }
-
-unique type Ticket { number: Int }
-
-fn by_number(a: Ticket, b: Ticket) -> Bool { a.number < b.number }
 
 test "keys and values needn't be copyable" {
   tickets =

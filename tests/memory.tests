@@ -3,7 +3,7 @@ import flatsorted { Entry, FlatMap, FlatSet }
 import random
 import sim
 import tasks
-import ./model { ascending }
+import ./helpers { ascending, entries_of, map_of }
 
 test "a hundred sets of five keys fit in a megabyte, however often the keys were repeated" {
   keys = List.filled_by(10_000, i => i % 5)
@@ -44,8 +44,8 @@ test "a batch leaves memory in proportion to the keys, wherever they go and howe
   })
 
   expect_little_spare_room(16 * size, 16 * batch.size, () => {
-    var map = FlatMap.of(stored.map(key => Entry { key, value: key }), ascending)
-    map.insert_batch(batch.map(key => Entry { key, value: key }), ascending)
+    var map = map_of(stored)
+    map.insert_batch(entries_of(batch), ascending)
     map
   })
 }
@@ -192,7 +192,7 @@ fn Step.apply(self, edit set: FlatSet<Int>, edit map: FlatMap<Int, Int>, low: In
       map.remove(key, ascending)
     }
     :insert_batch => {
-      map.insert_batch(keys.map(key => Entry { key, value: key }), ascending)
+      map.insert_batch(entries_of(keys), ascending)
       set.insert_batch(keys, ascending)
     }
     :cut(kind) => {
@@ -215,7 +215,7 @@ fn after_history(seed: u64, steps: [Step]) -> (FlatSet<Int>, FlatMap<Int, Int>) 
 
   keys = List.filled_by(rng.below(1 << rng.below(5)), _ => rng.below(20) - 5)
   set.insert_batch(keys, ascending)
-  batch = keys.map(key => Entry { key, value: key })
+  batch = entries_of(keys)
   if rng.below(2) == 0 {
     map.insert_batch(batch, ascending)
   } else {

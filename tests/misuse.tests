@@ -1,5 +1,6 @@
 import flatsorted { Entry, FlatMap, FlatSet }
 import random
+import ./helpers { map_of }
 
 test "a comparison that answers at random loses no values, and every call returns" (
   seed: u64,
@@ -56,7 +57,7 @@ test "a change of keys asks about each and loses none, even if the comparison is
   var rng = random.new(seed), asked = List<Int>()
   odds = 1 << rng.below(12)
   keys = List.filled_by(rng.below(1 << rng.below(13)), i => i)
-  var map = FlatMap.of(keys.map(key => Entry { key, value: key }), (a, b) => a < b)
+  var map = map_of(keys)
   left_over = map.change_keys(
     (a, b) => unreliable(edit rng, odds, a, b),
     key => {

@@ -9,16 +9,6 @@ pub data Key { rank: Rank, label: u8 = 0 }
 
 pub fn by_rank(a: Key, b: Key) -> Bool { a.rank < b.rank }
 
-pub fn ascending(a: Int, b: Int) -> Bool { a < b }
-
-// Its result shows every value that was combined, and in what order.
-pub fn join(edit stored: Text, take added: Text) { stored = "({stored} {added})" }
-
-// The positions of the bits that are set, so that counting from 0 goes through every small set.
-pub fn keys_of_bits(bits: Int) -> List<Int> {
-  List.filled_by(16, key => key).filter(key => (bits >> key) & 1 == 1)
-}
-
 pub type Model { unsorted: List<Entry<Key, Text>> = [] }
 
 pub fn Model.new() -> Model { Model {} }

@@ -1,6 +1,6 @@
 // The cases whose work test/moves.sh measures.
 import flatsorted { Entry, FlatMap, FlatSet }
-import ./model { ascending }
+import ./helpers { ascending }
 
 const size = 400_000
 

@@ -1,14 +1,7 @@
 // Changes of all the keys. map.tests and set.tests also compare them with the model.
 import flatsorted { Entry, FlatMap, FlatSet }
-import ./model { ascending }
-
-fn new_log() -> FlatMap<Int, Text> {
-  readings = [(6, "a"), (9, "b"), (12, "c"), (15, "d")]
-  FlatMap.of(readings.map(((key, value)) => Entry<Int, Text> { key, value }), ascending)
-}
-
-fn shown(entries: [Entry<Int, Text>]) -> Text {
-  entries.map(entry => "{entry.key}={entry.value}").join(" ")
+import ./helpers {
+  Ticket, alphabetical, ascending, by_number, descending, ignoring_case, new_log, shown,
 }
 
 test "a log's times move by 3, and back again" {
@@ -54,8 +47,6 @@ test "a set's document numbers go up by a million" {
   expect set.intersection(FlatSet.of([19, 1_000_019], ascending), ascending).keys == [1_000_019]
 }
 
-fn descending(a: Int, b: Int) -> Bool { a > b }
-
 test "the comparison decides which key is the first" {
   var set = FlatSet<Int>.of([40, 19, 7, 3], descending), asked = List<Int>()
   _ = set.change_keys(descending, key => {
@@ -65,8 +56,6 @@ test "the comparison decides which key is the first" {
 
   expect set.keys == [80, 38, 14, 6] and asked == [40, 19, 7, 3]
 }
-
-fn ignoring_case(a: Text, b: Text) -> Bool { a.lower_ascii() < b.lower_ascii() }
 
 test "a new key takes the old one's place even if the two tie" {
   var set = FlatSet<Text>.of(["Fog", "rain", "Wind"], ignoring_case)
@@ -104,8 +93,6 @@ test "a set hands back a record whose number has become another's" {
   expect set.keys == records([(1, "x"), (2, "z")]) and left_over == records([(1, "y")])
 }
 
-fn alphabetical(a: Str, b: Str) -> Bool { a < b }
-
 fn without_first_letters(text: Str) -> (FlatSet<Str>, List<Str>) {
   var set = FlatSet.of(text.words().list(), alphabetical)
   repeats = set.change_keys(alphabetical, word => word[1..])
@@ -128,10 +115,7 @@ test "a new key can borrow from something else, in a map whose values are borrow
   expect map.entries.map(entry => "{entry.key}={entry.value}") == ["deux=to", "one=a"]
 }
 
-unique type Ticket { number: Int }
 unique type Note { text: Text }
-
-fn by_number(a: Ticket, b: Ticket) -> Bool { a.number < b.number }
 
 fn shown_tickets(entries: [Entry<Ticket, Note>]) -> Text {
   entries.map(entry => "{entry.key.number}={entry.value.text}").join(" ")

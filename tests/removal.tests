@@ -1,22 +1,16 @@
 // Removals of many keys. map.tests and set.tests also compare them with the model.
 import flatsorted { Entry, FlatMap, FlatSet }
-import ./model { ascending, keys_of_bits }
+import ./helpers {
+  Ticket, alphabetical, ascending, by_number, descending, ignoring_case, keys_of_bits, new_log,
+  pairs, shown,
+}
 
 type Log = FlatMap<Int, Text>
 
-fn new_log() -> Log {
-  readings = [(6, "a"), (9, "b"), (12, "c"), (15, "d")]
-  FlatMap.of(readings.map(((key, value)) => Entry<Int, Text> { key, value }), ascending)
-}
-
-fn shown(log: Log) -> Text {
-  log.entries.map(entry => "{entry.key}={entry.value}").join(" ")
-}
-
 fn expect_of_log(remove: fn(edit Log) -> Log, taken: Str, left: Str) {
   var log = new_log()
-  expect shown(remove(edit log)) == taken
-  expect shown(log) == left
+  expect shown(remove(edit log).entries) == taken
+  expect shown(log.entries) == left
 
   var empty = FlatMap<Int, Text>.new()
   expect remove(edit empty).is_empty()
@@ -26,13 +20,17 @@ fn expect_of_log(remove: fn(edit Log) -> Log, taken: Str, left: Str) {
 test "a range's high end is left out or included" {
   expect_of_log((edit log) => log.remove_range(9, 15, ascending), "9=b 12=c", "6=a 15=d")
   expect_of_log((edit log) => log.remove_range_inclusive(9, 15, ascending), "9=b 12=c 15=d", "6=a")
-  expect_of_log((edit log) => log.remove_range(9, 9, ascending), "", shown(new_log()))
+  expect_of_log((edit log) => log.remove_range(9, 9, ascending), "", shown(new_log().entries))
   expect_of_log((edit log) => log.remove_range_inclusive(9, 9, ascending), "9=b", "6=a 12=c 15=d")
 }
 
 test "ends that are the wrong way round take out nothing" {
-  expect_of_log((edit log) => log.remove_range(15, 9, ascending), "", shown(new_log()))
-  expect_of_log((edit log) => log.remove_range_inclusive(15, 9, ascending), "", shown(new_log()))
+  expect_of_log((edit log) => log.remove_range(15, 9, ascending), "", shown(new_log().entries))
+  expect_of_log(
+    (edit log) => log.remove_range_inclusive(15, 9, ascending),
+    "",
+    shown(new_log().entries),
+  )
 }
 
 test "a range may be open, and its end needn't be a stored key" {
@@ -40,8 +38,6 @@ test "a range may be open, and its end needn't be a stored key" {
   expect_of_log((edit log) => log.remove_from(12, ascending), "12=c 15=d", "6=a 9=b")
   expect_of_log((edit log) => log.remove_from(10, ascending), "12=c 15=d", "6=a 9=b")
 }
-
-fn descending(a: Int, b: Int) -> Bool { a > b }
 
 test "the comparison decides which end is the low one" {
   var set = FlatSet<Int>.of([3, 7, 19, 40], descending), other = copy set
@@ -67,15 +63,13 @@ test "a removal takes out what the range shows, for every small set" {
 
 test "a batch's keys may be in any order, repeat or be absent, and can be put back" {
   expect_of_log((edit log) => log.remove_batch([15, 7, 6, 15], ascending), "6=a 15=d", "9=b 12=c")
-  expect_of_log((edit log) => log.remove_batch([], ascending), "", shown(new_log()))
+  expect_of_log((edit log) => log.remove_batch([], ascending), "", shown(new_log().entries))
 
   var log = new_log()
   taken = log.remove_batch([15, 7, 6, 15], ascending)
   log.insert_batch(taken.entries, ascending)
   expect log == new_log()
 }
-
-fn ignoring_case(a: Text, b: Text) -> Bool { a.lower_ascii() < b.lower_ascii() }
 
 test "the stored keys are handed back, and not the batch's" {
   var set = FlatSet<Text>.of(["Fog", "rain", "Wind"], ignoring_case)
@@ -88,10 +82,6 @@ fn faulty_readings() -> FlatMap<Int, Int> {
   FlatMap.of(readings.map(((key, value)) => Entry { key, value }), ascending)
 }
 
-fn pairs(map: FlatMap<Int, Int>) -> List<(Int, Int)> {
-  map.entries.map(entry => (entry.key, entry.value))
-}
-
 test "a test sees each key and value" {
   var map = faulty_readings(), asked = List<Int>()
   taken = map.remove_where((key, value) => {
@@ -100,7 +90,7 @@ test "a test sees each key and value" {
   })
 
   expect asked == [1, 2, 3, 4]
-  expect pairs(taken) == [(2, -999), (4, -999)] and pairs(map) == [(1, 5), (3, 7)]
+  expect pairs(taken.entries) == [(2, -999), (4, -999)] and pairs(map.entries) == [(1, 5), (3, 7)]
 
   var batched = faulty_readings()
   expect batched.remove_batch([4, 2], ascending) == taken
@@ -117,10 +107,6 @@ test "any of nine keys can be taken out" {
     expect tested.keys == left and batched.keys == left
   }
 }
-
-unique type Ticket { number: Int }
-
-fn by_number(a: Ticket, b: Ticket) -> Bool { a.number < b.number }
 
 fn tickets() -> FlatMap<Ticket, Ticket> {
   entries = faulty_readings().entries.map(entry => {
@@ -150,8 +136,6 @@ test "keys that can't be copied are only lent to a batch" {
   expect numbers(map.remove_batch(set.keys, by_number)) == [(2, -999), (4, -999)]
   expect set.size() == 2
 }
-
-fn alphabetical(a: Str, b: Str) -> Bool { a < b }
 
 // The results outlive both the ends that were passed and the set that they came from.
 fn cut_up(text: Str) -> List<FlatSet<Str>> {

@@ -1,5 +1,6 @@
 import flatsorted { FlatSet }
-import ./model { Change, Key, Model, Removal, ascending, by_rank, keys_of_bits }
+import ./helpers { ascending, keys_of_bits }
+import ./model { Change, Key, Model, Removal, by_rank }
 
 test "a set sorts its keys and drops the repeats" {
   expect FlatSet<Int>.of([3, 1, 3, 2, 1], ascending).keys == [1, 2, 3]
