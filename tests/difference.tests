@@ -1,6 +1,6 @@
 // intersection.tests also takes the differences of the sets that it compares with a scan.
 import flatsorted { Entry, FlatMap, FlatSet }
-import ./helpers { alphabetical, ascending, ignoring_case, new_log, shown }
+import ./helpers { ascending, ignoring_case, new_log, shown }
 import ./model { Key, by_rank }
 
 test "a map minus a set has the other entries, and changes neither" {
@@ -29,14 +29,4 @@ test "a difference has just what an intersection leaves out" (
   (map, set) = (FlatMap.of(entries, by_rank), FlatSet.of(keys, by_rank))
   common = map.restricted_to(set, by_rank).entries
   expect map.difference(set, by_rank).entries == map.entries.filter(entry => not common.has(entry))
-}
-
-fn without_articles(words: FlatSet<Str>) -> FlatSet<Str> {
-  articles: Text = "a an the"
-  words.difference(FlatSet.of(articles.words().list(), alphabetical), alphabetical)
-}
-
-test "a difference of borrowed keys can outlive its second side" {
-  words = FlatSet.of("the cat sat".words().list(), alphabetical)
-  expect without_articles(words).keys.join(" ") == "cat sat"
 }

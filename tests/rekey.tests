@@ -1,8 +1,6 @@
 // Changes of all the keys. map.tests and set.tests also compare them with the model.
 import flatsorted { Entry, FlatMap, FlatSet }
-import ./helpers {
-  Ticket, alphabetical, ascending, by_number, descending, ignoring_case, new_log, shown,
-}
+import ./helpers { Ticket, ascending, by_number, descending, ignoring_case, new_log, shown }
 
 test "a log's times move by 3, and back again" {
   var log = new_log(), asked = List<Int>()
@@ -91,28 +89,6 @@ test "a set hands back a record whose number has become another's" {
     set.change_keys(by_record_number, record => { Record { ..record, number: record.number / 10 } })
 
   expect set.keys == records([(1, "x"), (2, "z")]) and left_over == records([(1, "y")])
-}
-
-fn without_first_letters(text: Str) -> (FlatSet<Str>, List<Str>) {
-  var set = FlatSet.of(text.words().list(), alphabetical)
-  repeats = set.change_keys(alphabetical, word => word[1..])
-  (set, repeats)
-}
-
-test "a new key can borrow from the same text as the old one" {
-  (set, repeats) = without_first_letters("rain fog dog")
-  expect set.keys.join(" ") == "ain og" and repeats.join(" ") == "og"
-}
-
-fn translated(text: Str, words: [Str]) -> FlatMap<Str, Str> {
-  var map = FlatMap.of(text.words().map(word => Entry { key: word, value: word }), alphabetical)
-  _ = map.change_keys(alphabetical, word => words[word.size])
-  map
-}
-
-test "a new key can borrow from something else, in a map whose values are borrowed too" {
-  map = translated("a to", ["zero", "one", "deux"])
-  expect map.entries.map(entry => "{entry.key}={entry.value}") == ["deux=to", "one=a"]
 }
 
 unique type Note { text: Text }

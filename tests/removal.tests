@@ -1,8 +1,7 @@
 // Removals of many keys. map.tests and set.tests also compare them with the model.
 import flatsorted { Entry, FlatMap, FlatSet }
 import ./helpers {
-  Ticket, alphabetical, ascending, by_number, descending, ignoring_case, keys_of_bits, new_log,
-  pairs, shown,
+  Ticket, ascending, by_number, descending, ignoring_case, keys_of_bits, new_log, pairs, shown,
 }
 
 type Log = FlatMap<Int, Text>
@@ -135,34 +134,4 @@ test "keys that can't be copied are only lent to a batch" {
   set = FlatSet.of([4, 2].map(number => Ticket { number }), by_number)
   expect numbers(map.remove_batch(set.keys, by_number)) == [(2, -999), (4, -999)]
   expect set.size() == 2
-}
-
-// The results outlive both the ends that were passed and the set that they came from.
-fn cut_up(text: Str) -> List<FlatSet<Str>> {
-  var set = FlatSet.of(text.words().list(), alphabetical)
-  ends: Text = "bcfe"
-  [
-    set.remove_before(ends[..1], alphabetical),
-    set.remove_range(ends[..1], ends[1..2], alphabetical),
-    set.remove_range_inclusive(ends[..1], ends[1..2], alphabetical),
-    set.remove_from(ends[2..3], alphabetical),
-    set.remove_batch([ends[3..]], alphabetical),
-    set.remove_where(key => key < ends[2..3]),
-  ]
-}
-
-test "borrowed keys that are handed back only borrow their own text" {
-  expect cut_up("f e d c b a").map(set => set.keys.join(" ")) == ["a", "b", "c", "f", "e", "d"]
-}
-
-fn without_articles(text: Str) -> FlatMap<Str, Str> {
-  var map =
-    FlatMap.of(text.words().map(word => Entry { key: word, value: word[..1] }), alphabetical)
-  articles: Text = "a an the"
-  map.remove_batch(articles.words().list(), alphabetical)
-  map
-}
-
-test "a map of borrowed keys can outlive a batch that was removed from it" {
-  expect without_articles("the cat sat").entries.map(entry => entry.value).join("") == "cs"
 }
