@@ -59,6 +59,22 @@ test "each of six holds on cars is finished exactly once" {
   expect desk.finished == [2, 6, 3, 1, 5, 4]
 }
 
+test "holds are taken out, given new keys and put back" {
+  var holds = Holds.new(), desk = Desk {}
+  add_new(edit holds, holds_of([(6, 1), (9, 2), (12, 3)]))
+
+  var taken = holds.remove_before(12, ascending)
+  expect desk.finish_all(taken.change_keys(ascending, time => 24 - time)) == []
+  add_new(edit holds, taken.into_entries())
+  expect desk.finish_all(holds.into_entries()) == [(12, 3), (15, 2), (18, 1)]
+}
+
+fn add_new(edit holds: Holds, take batch: List<Entry<Int, Hold>>) {
+  holds.insert_batch_with(batch, ascending, (edit _stored, take _added) => {
+    panic("no key is repeated")
+  })
+}
+
 // A map of holds beside one of their cars' numbers, which the other tests compare with the model.
 type Twins { holds: Holds, cars: FlatMap<Int, Int>, desk: Desk = Desk {}, issued: Int = 0 }
 

@@ -23,6 +23,16 @@ test "the comparison decides the order" {
   expect map.entries.map(entry => entry.key) == [Int.max_value(), 0, Int.min_value()]
 }
 
+test "a value that is none isn't the same as no value" {
+  var map =
+    FlatMap<Int, Int?>.of([Entry { key: 6, value: none }, Entry { key: 9, value: 4 }], ascending)
+  expect map.size() == 2 and map.has(6, ascending)
+  expect map.get(6, ascending) is some(none) and map.get(7, ascending) is none
+  expect map.remove(6, ascending) is some(none)
+  expect map.remove(6, ascending) is none
+  expect map.size() == 1
+}
+
 type Step =
   | insert(Key, Text)
   | insert_joined(Key, Text)

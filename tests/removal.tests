@@ -76,6 +76,14 @@ test "the stored keys are handed back, and not the batch's" {
   expect set.keys == ["rain"]
 }
 
+test "a batch of one key hands back the stored key, or nothing if it's absent" {
+  var set = FlatSet<Text>.of(["Fog", "rain", "Wind"], ignoring_case)
+  expect set.remove_batch(["WIND"], ignoring_case).keys == ["Wind"]
+  expect set.remove_batch(["WIND"], ignoring_case).is_empty()
+  expect set.remove_batch(["hail"], ignoring_case).is_empty()
+  expect set.keys == ["Fog", "rain"]
+}
+
 fn faulty_readings() -> FlatMap<Int, Int> {
   readings = [(1, 5), (2, -999), (3, 7), (4, -999)]
   FlatMap.of(readings.map(((key, value)) => Entry { key, value }), ascending)
