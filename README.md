@@ -163,4 +163,4 @@ The compiler's types show that no call can drop a value that must be finished, a
 - Which programs are refused. test/refused.sh tries to ignore what `change_keys` hands back, and to drop a value that must be finished. test/ignorable.sh checks that only an insertion's or a removal's result may be ignored.
 - That `insert_batch_with` stores each value or gives it to `combine`, even if the comparison isn't valid. `insert` and `insert_batch` may then overwrite another key's value.
 
-test/answers.sh also checks the answers of bench/load.stet, bench/odd.stet and bench/removal.stet at full size, and test/rekey.sh those of bench/rekey.stet. slow/install.sh adds the package to a new project and builds with it. `stet test` doesn't run that one, so run it from this folder after changing a claim.
+test/answers.sh also checks the answers of bench/load.stet, bench/odd.stet, bench/removal.stet and bench/rekey.stet at full size. slow/install.sh adds the package to a new project and builds with it. `stet test` doesn't run that one, so run it from this folder after changing a claim.

@@ -1,20 +1,20 @@
 #!/bin/sh
-# Runs the benchmarks at full size, which the tests can't reach, and compares their answers with
-# those that the package gave before it was tuned. bench/removal.stet came later, and also limits
-# its own memory.
+# Runs the benchmarks at full size, which the tests can't reach, and checks their answers.
 set -e
 work=$(mktemp -d)
 trap 'rm -rf "$work"' EXIT
 
-stet build bench/load.stet -o "$work/load"
-stet build bench/odd.stet -o "$work/odd"
-stet build bench/removal.stet -o "$work/removal"
+for name in load odd removal rekey; do
+  stet build "bench/$name.stet" -o "$work/$name"
+done
+
 {
   "$work/load" search
   "$work/load" weather
   "$work/load" words
   "$work/odd"
   "$work/removal"
+  "$work/rekey"
 } > "$work/answers"
 
 diff - "$work/answers" <<'END'
@@ -69,4 +69,12 @@ ten maps are given [5] 150
 ten sets are given [5] 150
 ten maps are given [] 100
 ten sets are given [] 100
+an hour later: 3600=0 to 10003599=9999999
+an hour later: 10000000 stay, 0 handed back
+reversed: -9999999=9999999 to 0=0
+reversed: 10000000 stay, 0 handed back
+shuffled: 0=0 to 9999999=555543
+shuffled: 10000000 stay, 0 handed back
+to the minute: 0=59 to 166666=9999999
+to the minute: 166667 stay, 9833333 handed back
 END

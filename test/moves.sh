@@ -2,25 +2,9 @@
 # Checks that a batch moves the entries from its lowest new key on in one pass, and no others, and
 # that a removal does the same from the lowest key that it takes out. A change of keys that keeps
 # their order takes a fixed amount of work for each.
-# A test can't see a move, so this uses the work that `stet eval` counts, which repeats exactly.
 set -e
-
-cost() {
-  stet eval tests/moves.tests --cost "$1" < /dev/null \
-    | sed -n 's/^ *cost: \([0-9]*\) units of work.*/\1/p' | grep .
-}
-
-# The lower limit shows that moves are counted at all.
-check_run() {
-  name=$1 run=$2 arguments=$3 moved=$4 most=$5
-  with=$(cost "$run($arguments, true)")
-  without=$(cost "$run($arguments, false)")
-  work=$((with - without))
-  if [ "$work" -lt "$moved" ] || [ "$work" -gt "$most" ]; then
-    echo "$name: $work units of work, which should be from $moved to $most"
-    exit 1
-  fi
-}
+cases=tests/moves.tests
+. test/shared/work.sh
 
 # Moving an entry takes from 2 to 20 units, and sorting and placing a key takes up to 130.
 check() {
