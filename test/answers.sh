@@ -59,16 +59,6 @@ a batch of 5 million 4808664
 1000: rain and wind 377
 1000: rain but not wind 3934560
 1000: wind but not rain 623
-five stay: range 1000000
-five are handed back: range 1000000
-five stay: batch 1000000
-five are handed back: batch 1000000
-five stay: by_test 1000000
-five are handed back: by_test 1000000
-ten maps are given [5] 150
-ten sets are given [5] 150
-ten maps are given [] 100
-ten sets are given [] 100
 an hour later: 3600=0 to 10003599=9999999
 an hour later: 10000000 stay, 0 handed back
 reversed: -9999999=9999999 to 0=0

@@ -1,0 +1,8 @@
+#!/bin/sh
+# Runs the memory checks in an optimized build. Each panics if it goes over its limit.
+set -e
+work=$(mktemp -d)
+trap 'rm -rf "$work"' EXIT
+
+stet build test/programs/memory.stet -o "$work/memory"
+"$work/memory"
