@@ -113,7 +113,11 @@ pub fn common_positions<A: Any, B: Any, K>(
 
 // Like `map_common`, but `make` is given the two items' positions. It gets no borrow from here, so
 // the result only keeps alive the sides that it reads for itself.
-fn map_matches<A: Any, B: Any, K, R: Any>(
+//
+// This is inline all the way down to `search_in_groups`, so that the compiler sees when `make`
+// copies the item that was just compared. It then adds that to the result without a branch, which
+// would be a coin toss. Otherwise a large side takes a quarter longer when it comes first.
+inline fn map_matches<A: Any, B: Any, K, R: Any>(
   left: [A],
   right: [B],
   left_key: fn(A) -> read K,
@@ -139,7 +143,7 @@ fn map_matches<A: Any, B: Any, K, R: Any>(
   }
 }
 
-fn search_for_each<A: Any, B: Any, K, R: Any>(
+inline fn search_for_each<A: Any, B: Any, K, R: Any>(
   small: [A],
   large: [B],
   small_key: fn(A) -> read K,
@@ -279,7 +283,7 @@ fn leapfrog<A: Any, B: Any, K, R: Any>(
 // When the keys are far apart in the large side, nearly every probe misses the cache. So this
 // gallops past a whole group of keys, and then runs their binary searches side by side, which lets
 // their misses overlap.
-fn search_in_groups<A: Any, B: Any, K, R: Any>(
+inline fn search_in_groups<A: Any, B: Any, K, R: Any>(
   small: [A],
   large: [B],
   small_key: fn(A) -> read K,
@@ -296,6 +300,7 @@ fn search_in_groups<A: Any, B: Any, K, R: Any>(
 
   var made = List<R>(), done: Size = 0, start: Size = 0
   while done < small.size and start < large.size {
+    invariant done <= small.size and start <= large.size  // So `make` needs no guard.
     invariant if is_valid {
       identical(made + scanned(small, large, done, 0, small_key, large_key, before, make), wanted)
     }
@@ -314,6 +319,8 @@ fn search_in_groups<A: Any, B: Any, K, R: Any>(
     // Each key belongs at its position, or at most `span` places after it.
     var positions = [start; group_size], span = end - start
     while span > 0 {
+      // So the probes need no guard.
+      invariant every n in 0..group.size { start <= positions[n] and positions[n] + span <= end }
       invariant if is_valid {
         every n in 0..group.size {
           high = positions[n] + span
