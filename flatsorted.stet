@@ -15,6 +15,7 @@ import ./algorithms/one_by_one {
   adds_their_keys, can_insert, folded, inserts_between, keeps_ascending_batch, one_by_one,
 }
 import ./algorithms/order { ascends, has_key, is_order, ties }
+import ./algorithms/order_check { strictly_ascends }
 import ./algorithms/positions {
   are_positions, copy_except, marks, others, positions_where, splits_by_test,
 }
@@ -23,4 +24,4 @@ import ./algorithms/search
 import ./algorithms/shift { Arrival, admit, are_in_order, woven }
 import ./algorithms/sorting { sorting_changes_nothing }
 
-part map, merge, rekey, set
+part find_batch, map, merge, rekey, set

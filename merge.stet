@@ -65,7 +65,7 @@ fn merge_batch<T: Any, K>(
   }
 
   // A first batch with nothing to combine can be the list itself.
-  if items.is_empty() and not has_ties(batch, key_of, before) {
+  if items.is_empty() and strictly_ascends(batch, key_of, before) {
     proof if is_valid {
       keeps_ascending_batch(sorted, key_of, before, (a, b) => outcome_of(a, b, combine) else a)
     }
@@ -117,7 +117,8 @@ fn merge_batch<T: Any, K>(
         and (arrivals.size == 0 or not before(next, key_of(arrivals[arrivals.size - 1].item)))
     }
 
-    place = skip(items[..stored], place, stride, item => not before(key_of(added), key_of(item)))
+    place =
+      search.skip(items[..stored], place, stride, item => not before(key_of(added), key_of(item)))
     proof if is_valid {
       cut = place + items.size - stored
       adds_their_keys(
@@ -179,28 +180,4 @@ inline fn fold<T: Any>(
   claim identical(stored, folded(old stored, old added, (a, b) => _outcome(a, b, combine) else a))
 
   combine(edit stored, added)
-}
-
-// Whether any key fails to come before the next one. That's a tie if the list is sorted.
-fn has_ties<T: Any, K>(items: [T], key_of: fn(T) -> read K, before: fn(K, K) -> Bool) -> Bool {
-  claim if is_order(before) and not result { ascends(items, key_of, before) }
-
-  for i in 1..items.size {
-    if not before(key_of(items[i - 1]), key_of(items[i])) { return true }
-  }
-
-  false
-}
-
-// Returns the position of the first item from `start` on that isn't behind, or else the size. With
-// a stride of n / m, finding m keys in order takes O(m log(1 + n / m)) comparisons.
-inline fn skip<T: Any>(items: [T], start: Int, stride: Int, is_behind: fn(T) -> Bool) -> Size {
-  require 0 <= start <= items.size, stride >= 1
-  claim start <= result <= items.size
-  claim result == start or is_behind(items[result - 1])
-  claim result == items.size or not is_behind(items[result])
-
-  var low = start
-  while stride <= items.size - low and is_behind(items[low + stride - 1]) { low += stride }
-  low + items[low..low + min(stride - 1, items.size - low)].partition_point(is_behind)
 }

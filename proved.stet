@@ -54,7 +54,7 @@ pub fn overwrite(edit map: FlatMap<Key, Int>, key: Key, value: Int) {
 
 // A claim can't call a function that edits its argument, so this has one for a particular
 // `combine`.
-pub fn insert_difference(edit map: FlatMap<Key, Int>, key: Key, value: Int) {
+pub fn insert_subtracting(edit map: FlatMap<Key, Int>, key: Key, value: Int) {
   spec updated = if (old map).get(key, by_rank) is some(stored) { value -% stored } else { value }
 
   claim if (old map).is_ascending(by_rank) {
@@ -471,7 +471,7 @@ fn set_in_turn(set: FlatSet<Key>, batch: [Key]) -> FlatSet<Key> {
 // A sample `combine`. Its result shows the order of the values, and which one was stored.
 fn subtract(edit stored: Int, take added: Int) { stored = added -% stored }
 
-fn difference(stored: Int, added: Int) -> Int {
+fn after_subtracting(stored: Int, added: Int) -> Int {
   var value = stored
   subtract(edit value, added)
   value
@@ -490,7 +490,7 @@ inline spec fn subtracted(
 ) -> [Entry<Key, Int>] {
   one_by_one(entries, batch, entry => entry.key, by_rank, (a, b) => Entry {
     key: a.key,
-    value: difference(a.value, b.value),
+    value: after_subtracting(a.value, b.value),
   })
 }
 

@@ -43,7 +43,7 @@ fn sort_and_find_repeats<T: Any, K>(
     }
   }
 
-  if not has_ties(items, key_of, before) { return [] }
+  if strictly_ascends(items, key_of, before) { return [] }
 
   // The sort is stable, so tied items stay in the order of their old keys.
   items.sort_with((a, b) => before(key_of(a), key_of(b)))

@@ -17,11 +17,11 @@ pub const block_size = run_size * run_count
 // A block can't tell if gallops would have been quicker, so they get another try this often.
 const most_keys = 32 * block_size
 
-// Every search ends with four halvings of a window of this size.
-const window_size = 16
+// Every search ends with four halvings of a span of this many items.
+const short_span = 16
 
 // Whether `small` starts with a whole block, whose keys all belong far enough from the end of
-// `large` for a window to fit.
+// `large` for a short span to fit.
 pub inline fn has_block<A: Any, B: Any, K>(
   small: [A],
   large: [B],
@@ -30,8 +30,8 @@ pub inline fn has_block<A: Any, B: Any, K>(
   before: fn(K, K) -> Bool,
 ) -> Bool {
   small.size >= block_size
-    and large.size >= window_size
-    and not before(large_key(large[large.size - window_size]), small_key(small[block_size - 1]))
+    and large.size >= short_span
+    and not before(large_key(large[large.size - short_span]), small_key(small[block_size - 1]))
 }
 
 // Adds what `make` gives for each pair of items whose keys tie, for one block and then for as many
@@ -49,7 +49,7 @@ pub inline fn match_blocks<A: Any, B: Any, K, R: Any>(
   make: fn(Int, Int) -> R,
 ) -> (List<R>, Size, Size) {
   from make, made
-  require small_start + block_size <= small.size, large_start + window_size <= large.size
+  require small_start + block_size <= small.size, large_start + short_span <= large.size
 
   spec is_valid = both_ascend(small, large, small_key, large_key, before)
     and belongs_within(
@@ -61,7 +61,7 @@ pub inline fn match_blocks<A: Any, B: Any, K, R: Any>(
       before,
     )
     and not before(
-      large_key(large[large.size - window_size]),
+      large_key(large[large.size - short_span]),
       small_key(small[small_start + block_size - 1]),
     )
   spec wanted =
@@ -81,7 +81,7 @@ pub inline fn match_blocks<A: Any, B: Any, K, R: Any>(
 
   var done: Size = small_start, start: Size = large_start
   var places: [Size; block_size] = [0; block_size], hits = [u8(0); block_size]
-  reachable = large[..large.size - window_size]
+  reachable = large[..large.size - short_span]
 
   // A first stride that's longer than a block's share of the large side is usually the last.
   share = (large.size - large_start) / ((small.size - small_start) / block_size)
@@ -227,8 +227,8 @@ fn match_runs<A: Any, B: Any, K>(
   large_key: fn(B) -> read K,
   before: fn(K, K) -> Bool,
 ) -> Size {
-  require small.size >= block_size, start + window_size <= large.size
-  require every n in 0..run_count { ends[n] + window_size <= large.size }
+  require small.size >= block_size, start + short_span <= large.size
+  require every n in 0..run_count { ends[n] + short_span <= large.size }
 
   spec is_valid = both_ascend(small, large, small_key, large_key, before)
     and belongs_within(large, start, large.size, small_key(small[0]), large_key, before)
@@ -249,7 +249,7 @@ fn match_runs<A: Any, B: Any, K>(
   covered = max(0, ends[run_count - 1] - start)
   var count: Size = 0, low = start
   for run in 0..run_count {
-    invariant count <= run * run_size and low + window_size <= large.size
+    invariant count <= run * run_size and low + short_span <= large.size
     invariant every n in 0..run * run_size { places[n] < large.size }
     invariant low == if run == 0 { start } else { ends[run - 1] }
     invariant if is_valid {
@@ -273,9 +273,9 @@ fn match_runs<A: Any, B: Any, K>(
 
     high = ends[run]
     var at = [low; run_size - 1], span = high - low
-    while span >= window_size {
+    while span >= short_span {
       invariant every n in 0..run_size - 1 {
-        at[n] + span <= high and at[n] + window_size <= large.size
+        at[n] + span <= high and at[n] + short_span <= large.size
       }
 
       invariant if is_valid {
@@ -322,7 +322,7 @@ fn match_runs<A: Any, B: Any, K>(
       place = if k == run_size - 1 {
         high
       } else {
-        search_window(large, at[k], item => before(large_key(item), key))
+        search_short_span(large, at[k], item => before(large_key(item), key))
       }
 
       prove if is_valid { belongs_within(large, place, place, key, large_key, before) }
@@ -341,12 +341,12 @@ fn match_runs<A: Any, B: Any, K>(
   count
 }
 
-// Returns the position of the first item in the window that isn't behind, or else its last.
-inline fn search_window<T: Any>(items: [T], start: Size, is_behind: fn(T) -> Bool) -> Size {
-  require start + window_size <= items.size
-  claim start <= result < start + window_size
+// Returns the position of the first item in the span that isn't behind, or else its last.
+inline fn search_short_span<T: Any>(items: [T], start: Size, is_behind: fn(T) -> Bool) -> Size {
+  require start + short_span <= items.size
+  claim start <= result < start + short_span
   claim result == start or is_behind(items[result - 1])
-  claim result == start + window_size - 1 or not is_behind(items[result])
+  claim result == start + short_span - 1 or not is_behind(items[result])
 
   var at = start
   at = if is_behind(items[at + 7]) { at + 8 } else { at }

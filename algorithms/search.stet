@@ -102,6 +102,19 @@ pub inline fn gallop<T: Any>(
   (low, low + min(stride - 1, items.size - low))
 }
 
+// Like `catch_up`, but the stride stays the same. With a stride of n / m, finding m keys in order
+// takes O(m log(1 + n / m)) comparisons.
+pub inline fn skip<T: Any>(items: [T], start: Int, stride: Int, is_behind: fn(T) -> Bool) -> Size {
+  require 0 <= start <= items.size, stride >= 1
+  claim start <= result <= items.size
+  claim result == start or is_behind(items[result - 1])
+  claim result == items.size or not is_behind(items[result])
+
+  var low = start
+  while stride <= items.size - low and is_behind(items[low + stride - 1]) { low += stride }
+  low + items[low..low + min(stride - 1, items.size - low)].partition_point(is_behind)
+}
+
 // Whether every item ahead of `low` is behind, and none from `high` on is.
 inline spec fn is_boundary_within<T: Any>(
   items: [T],

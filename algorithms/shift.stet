@@ -2,8 +2,8 @@
 
 must not panic
 
-// About as many items as stay in the fastest cache while `shift_block` makes its passes over them.
-const block_size = 512
+// About as many items as stay in the fastest cache while `shift_chunk` makes its passes over them.
+const chunk_size = 512
 
 // An item with a new key, which belongs just ahead of the stored item at `place`.
 pub data Arrival<T: Any> { place: Size, item: T }
@@ -90,13 +90,13 @@ fn admit_in_rounds<T: Any>(edit items: List<T>, take arrivals: List<Arrival<T>>)
     spec round_start = at
     step = 4 * carried.size
     if step <= next_place - at {
-      room = max(step, min(block_size, next_place - at))
+      room = max(step, min(chunk_size, next_place - at))
       size = room - room % step
       proof if is_valid {
         stretch_is_shifted(old items, old arrivals, carried.size, at, at + size)
       }
 
-      shift_block(edit items[at..], size, edit carried, edit lifted)
+      shift_chunk(edit items[at..], size, edit carried, edit lifted)
       at += size
     }
 
@@ -173,8 +173,8 @@ fn admit_in_rounds<T: Any>(edit items: List<T>, take arrivals: List<Arrival<T>>)
 
 // Does many rounds at once, over `size` items with no arrivals among them. That has to
 // be a multiple of four times the number carried. Each carried item is swapped with the one that
-// it replaces, that with the one a round further on, and so on to the end of the block.
-inline fn shift_block<T: Any>(
+// it replaces, that with the one a round further on, and so on to the end of the chunk.
+inline fn shift_chunk<T: Any>(
   edit items: [T],
   size: Size,
   edit carried: List<T>,
@@ -183,7 +183,7 @@ inline fn shift_block<T: Any>(
   require size <= items.size
   proved require carried.size > 0 and size % (4 * carried.size) == 0 and lifted.size == 0
 
-  // The block and the lifted items end up as the carried items followed by the block.
+  // The chunk and the lifted items end up as the carried items followed by the chunk.
   spec queue = (old carried).reversed() + (old items)[..size]
 
   claim lifted.size == old lifted.size + old carried.size and carried.size == 0
@@ -214,7 +214,7 @@ inline fn shift_block<T: Any>(
 
       proof column_recurs(distance, column, passes, size)
 
-      // Between them, the columns ask for every fourth item of the next block.
+      // Between them, the columns ask for every fourth item of the next chunk.
       items.prefetch(at + (size + 3 * column))
       held = replace(edit items[at], held)
       held = replace(edit items[at + distance], held)
@@ -295,7 +295,7 @@ proof fn stretch_is_shifted<T: Any>(
   }
 }
 
-// The pass of `shift_block` that moves the item at this position.
+// The pass of `shift_chunk` that moves the item at this position.
 spec fn column_of(position: Int, distance: Int) -> Int {
   opaque
 
@@ -305,7 +305,7 @@ spec fn column_of(position: Int, distance: Int) -> Int {
   position % distance
 }
 
-// A column has one item in every `distance`, and its passes end exactly at the end of the block.
+// A column has one item in every `distance`, and its passes end exactly at the end of the chunk.
 proof fn column_recurs(distance: Int, column: Int, passes: Int, size: Int) {
   require 0 <= column < distance, passes >= 0, size >= 0, size % (4 * distance) == 0
 
