@@ -9,10 +9,11 @@ pub module
 
 must not panic
 
+import ./algorithms/combining { Outcome, call_combine }
 import ./algorithms/extract
 import ./algorithms/intersect
 import ./algorithms/one_by_one {
-  adds_their_keys, can_insert, folded, inserts_between, keeps_ascending_batch, one_by_one,
+  adds_their_keys, can_insert, inserts_between, keeps_ascending_batch, one_by_one,
 }
 import ./algorithms/order { ascends, has_key, is_order, ties }
 import ./algorithms/order_check { strictly_ascends }

@@ -198,7 +198,6 @@ pub fn FlatMap.insert_batch_with(
     entry => entry.key,
     before,
     (edit stored, take added) => combine(edit stored.value, take added.value),
-    outcome,
   )
 
   @room.give_back(edit @entries)

@@ -5,24 +5,20 @@ part of flatsorted
 // Adds a batch to `items`. An item whose key is already there, or came earlier in the batch, is
 // folded into that one by `combine`, which mustn't change the key.
 //
-// `outcome_of` is only there for the claims, which can't call a function that edits or takes its
-// arguments unless it's a parameter. The code never calls it, and it's always `outcome`. The
-// claims wouldn't hold for any other, so this has to stay private.
+// `outcome` is only there for the claims, as algorithms/combining.stet explains. They wouldn't hold
+// for any but the default, so this has to stay private.
 fn merge_batch<T: Any, K>(
   edit items: List<T>,
   take batch: List<T>,
   key_of: fn(T) -> read K,
   before: fn(K, K) -> Bool,
   combine: fn(edit T, take T),
-  outcome_of: fn(take T, take T, fn(edit T, take T)) -> T?,
+  outcome: Outcome<T> = combining.outcome,
 ) {
-  spec is_valid = can_insert(old items, key_of, before, (a, b) => outcome_of(a, b, combine) else a)
+  spec is_valid = can_insert(old items, key_of, before, combine, outcome)
 
   claim if is_valid {
-    identical(
-      items,
-      one_by_one(old items, old batch, key_of, before, (a, b) => outcome_of(a, b, combine) else a),
-    )
+    identical(items, one_by_one(old items, old batch, key_of, before, combine, outcome))
   }
 
   claim if is_valid { ascends(items, key_of, before) }
@@ -47,27 +43,14 @@ fn merge_batch<T: Any, K>(
 
   spec sorted = batch
   proof if is_valid {
-    sorting_changes_nothing(
-      old items,
-      old batch,
-      sorted,
-      key_of,
-      before,
-      (a, b) => outcome_of(a, b, combine) else a,
-    )
-    adds_their_keys(
-      old items,
-      old batch,
-      key_of,
-      before,
-      (a, b) => outcome_of(a, b, combine) else a,
-    )
+    sorting_changes_nothing(old items, old batch, sorted, key_of, before, combine, outcome)
+    adds_their_keys(old items, old batch, key_of, before, combine, outcome)
   }
 
   // A first batch with nothing to combine can be the list itself.
   if items.is_empty() and strictly_ascends(batch, key_of, before) {
     proof if is_valid {
-      keeps_ascending_batch(sorted, key_of, before, (a, b) => outcome_of(a, b, combine) else a)
+      keeps_ascending_batch(sorted, key_of, before, combine, outcome)
     }
 
     shrink_to_fit(edit batch)
@@ -100,13 +83,7 @@ fn merge_batch<T: Any, K>(
     invariant if is_valid {
       identical(
         woven(items, arrivals),
-        one_by_one(
-          old items,
-          sorted[..done],
-          key_of,
-          before,
-          (a, b) => outcome_of(a, b, combine) else a,
-        ),
+        one_by_one(old items, sorted[..done], key_of, before, combine, outcome),
       )
     }
 
@@ -121,13 +98,7 @@ fn merge_batch<T: Any, K>(
       search.skip(items[..stored], place, stride, item => not before(key_of(added), key_of(item)))
     proof if is_valid {
       cut = place + items.size - stored
-      adds_their_keys(
-        old items,
-        sorted[..done],
-        key_of,
-        before,
-        (a, b) => outcome_of(a, b, combine) else a,
-      )
+      adds_their_keys(old items, sorted[..done], key_of, before, combine, outcome)
       prove identical(woven(items, arrivals), woven(items[..cut], arrivals) + items[cut..])
       inserts_between(
         woven(items[..cut], arrivals),
@@ -135,13 +106,14 @@ fn merge_batch<T: Any, K>(
         added,
         key_of,
         before,
-        (a, b) => outcome_of(a, b, combine) else a,
+        combine,
+        outcome,
       )
     }
 
     if place == stored {
       if edit items.last() is some(last) and not before(key_of(last), key_of(added)) {
-        fold(edit last, added, combine, outcome_of)
+        call_combine(edit last, added, combine, outcome)
       } else {
         spec earlier = items
         items.push(added)
@@ -151,10 +123,10 @@ fn merge_batch<T: Any, K>(
       if before(key_of(last.item), key_of(added)) {
         arrivals.push(Arrival { place, item: added })
       } else {
-        fold(edit last.item, added, combine, outcome_of)
+        call_combine(edit last.item, added, combine, outcome)
       }
     } else if place > 0 and not before(key_of(items[place - 1]), key_of(added)) {
-      fold(edit items[place - 1], added, combine, outcome_of)
+      call_combine(edit items[place - 1], added, combine, outcome)
     } else {
       arrivals.push(Arrival { place, item: added })
     }
@@ -162,22 +134,4 @@ fn merge_batch<T: Any, K>(
 
   admit(edit items, arrivals)
   if stored == 0 and items.size < batch_size / 2 { shrink_to_fit(edit items) }
-}
-
-// What `combine` makes of two items. To a proof, it's none if `combine` doesn't return.
-fn outcome<T: Any>(take stored: T, take added: T, combine: fn(edit T, take T)) -> T? {
-  combine(edit stored, added)
-  stored
-}
-
-// Calls `combine`. Its claim spares the merge's proof from looking into a user's function.
-inline fn fold<T: Any>(
-  edit stored: T,
-  take added: T,
-  combine: fn(edit T, take T),
-  _outcome: fn(take T, take T, fn(edit T, take T)) -> T?,
-) {
-  claim identical(stored, folded(old stored, old added, (a, b) => _outcome(a, b, combine) else a))
-
-  combine(edit stored, added)
 }

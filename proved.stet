@@ -3,7 +3,8 @@
 // Generic code is proved for the types and comparisons that it's given. These keys stand for any
 // others: whatever the order, its keys can be numbered by rank, and told apart by a label if they
 // tie.
-import ./algorithms/one_by_one { folded, one_by_one }
+import ./algorithms/combining { combined, outcome }
+import ./algorithms/one_by_one { one_by_one }
 import ./algorithms/order { ascends }
 import ./flatsorted { Entry, FlatMap, FlatSet }
 
@@ -400,7 +401,7 @@ fn map_at_once(map: FlatMap<Key, Int>, batch: List<Entry<Key, Int>>) -> FlatMap<
 
   var grown = copy map
   grown.insert_batch(batch, by_rank)
-  proof unfold folded
+  proof unfold combined
   grown
 }
 
@@ -424,7 +425,7 @@ fn subtract_at_once(map: FlatMap<Key, Int>, batch: List<Entry<Key, Int>>) -> Fla
 
   var grown = copy map
   grown.insert_batch_with(batch, by_rank, subtract)
-  proof unfold folded
+  proof unfold combined
   grown
 }
 
@@ -449,7 +450,11 @@ fn set_at_once(set: FlatSet<Key>, batch: List<Key>) -> FlatSet<Key> {
 
   var grown = copy set
   grown.insert_batch(batch, by_rank)
-  proof unfold folded
+  proof unfold combined
+  prove every a: Key {
+    every b: Key { identical(combined(a, b, keep_stored, outcome), a) }
+  }
+
   grown
 }
 
@@ -471,31 +476,29 @@ fn set_in_turn(set: FlatSet<Key>, batch: [Key]) -> FlatSet<Key> {
 // A sample `combine`. Its result shows the order of the values, and which one was stored.
 fn subtract(edit stored: Int, take added: Int) { stored = added -% stored }
 
-fn after_subtracting(stored: Int, added: Int) -> Int {
-  var value = stored
-  subtract(edit value, added)
-  value
+fn replace_value(edit stored: Entry<Key, Int>, added: Entry<Key, Int>) {
+  stored.value = added.value
 }
 
+fn subtract_value(edit stored: Entry<Key, Int>, added: Entry<Key, Int>) {
+  subtract(edit stored.value, added.value)
+}
+
+fn keep_stored(edit _stored: Key, _added: Key) {}
+
 inline spec fn replaced(entries: [Entry<Key, Int>], batch: [Entry<Key, Int>]) -> [Entry<Key, Int>] {
-  one_by_one(entries, batch, entry => entry.key, by_rank, (a, b) => Entry {
-    key: a.key,
-    value: b.value,
-  })
+  one_by_one(entries, batch, entry => entry.key, by_rank, replace_value, outcome)
 }
 
 inline spec fn subtracted(
   entries: [Entry<Key, Int>],
   batch: [Entry<Key, Int>],
 ) -> [Entry<Key, Int>] {
-  one_by_one(entries, batch, entry => entry.key, by_rank, (a, b) => Entry {
-    key: a.key,
-    value: after_subtracting(a.value, b.value),
-  })
+  one_by_one(entries, batch, entry => entry.key, by_rank, subtract_value, outcome)
 }
 
 inline spec fn united(keys: [Key], batch: [Key]) -> [Key] {
-  one_by_one(keys, batch, key => key, by_rank, (a, _) => a)
+  one_by_one(keys, batch, key => key, by_rank, keep_stored, outcome)
 }
 
 proof fn replacing_keeps(entries: [Entry<Key, Int>], batch: [Entry<Key, Int>], rank: Int) {

@@ -127,7 +127,7 @@ pub fn FlatSet.insert_batch(edit self, take batch: List<K>, before: fn(K, K) -> 
     }
   }
 
-  merge_batch(edit @keys, batch, key => key, before, (edit _stored, take _added) => {}, outcome)
+  merge_batch(edit @keys, batch, key => key, before, (edit _stored, take _added) => {})
   @room.give_back(edit @keys)
 }
 

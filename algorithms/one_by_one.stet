@@ -1,5 +1,6 @@
 // The plain insertions that a batch is proved to agree with, and lemmas for proving that. None of
-// this is compiled. `combined` gives what a stored item becomes when a tied one is added.
+// this is compiled.
+import ./combining { Outcome, combined }
 import ./order { ascends, has_key, is_order, ties }
 
 // Walks past the smaller keys, and then either combines the item or puts it in.
@@ -8,21 +9,15 @@ pub spec fn inserted<T: Any, K>(
   added: T,
   key_of: fn(T) -> read K,
   before: fn(K, K) -> Bool,
-  combined: fn(T, T) -> T,
+  combine: fn(edit T, take T),
+  outcome: Outcome<T>,
 ) -> [T] {
   at = items.find_where(item => not before(key_of(item), key_of(added))) else items.size
   if at < items.size and ties(key_of(items[at]), key_of(added), before) {
-    items.with_item_at(at, folded(items[at], added, combined))
+    items.with_item_at(at, combined(items[at], added, combine, outcome))
   } else {
     items[..at] + [added] + items[at..]
   }
-}
-
-// This keeps the lemmas from looking into a user's function, which may not return.
-pub spec fn folded<T: Any>(stored: T, added: T, combined: fn(T, T) -> T) -> T {
-  opaque
-
-  combined(stored, added)
 }
 
 // Inserts each item of the batch in turn.
@@ -31,13 +26,14 @@ pub spec fn one_by_one<T: Any, K>(
   batch: [T],
   key_of: fn(T) -> read K,
   before: fn(K, K) -> Bool,
-  combined: fn(T, T) -> T,
+  combine: fn(edit T, take T),
+  outcome: Outcome<T>,
 ) -> [T] {
   decreases batch.size
 
   last = batch.last() else return items
-  earlier = one_by_one(items, batch[..batch.size - 1], key_of, before, combined)
-  inserted(earlier, last, key_of, before, combined)
+  earlier = one_by_one(items, batch[..batch.size - 1], key_of, before, combine, outcome)
+  inserted(earlier, last, key_of, before, combine, outcome)
 }
 
 // What a batch's claims assume: `before` is a valid order, the items ascend by it, and combining
@@ -46,11 +42,12 @@ pub inline spec fn can_insert<T: Any, K>(
   items: [T],
   key_of: fn(T) -> read K,
   before: fn(K, K) -> Bool,
-  combined: fn(T, T) -> T,
+  combine: fn(edit T, take T),
+  outcome: Outcome<T>,
 ) -> Bool {
   is_order(before) and ascends(items, key_of, before) and every stored: T {
     every added: T {
-      identical(key_of(folded(stored, added, combined)), key_of(stored))
+      identical(key_of(combined(stored, added, combine, outcome)), key_of(stored))
     }
   }
 }
@@ -61,12 +58,13 @@ pub proof fn adds_their_keys<T: Any, K>(
   batch: [T],
   key_of: fn(T) -> read K,
   before: fn(K, K) -> Bool,
-  combined: fn(T, T) -> T,
+  combine: fn(edit T, take T),
+  outcome: Outcome<T>,
 ) {
-  require can_insert(items, key_of, before, combined)
+  require can_insert(items, key_of, before, combine, outcome)
   decreases batch.size
 
-  spec after = one_by_one(items, batch, key_of, before, combined)
+  spec after = one_by_one(items, batch, key_of, before, combine, outcome)
   claim ascends(after, key_of, before)
   claim every key: K {
     has_key(after, key, key_of, before)
@@ -78,7 +76,7 @@ pub proof fn adds_their_keys<T: Any, K>(
   }
 
   if batch.size > 0 {
-    adds_their_keys(items, batch[..batch.size - 1], key_of, before, combined)
+    adds_their_keys(items, batch[..batch.size - 1], key_of, before, combine, outcome)
   }
 }
 
@@ -90,15 +88,16 @@ pub proof fn inserts_between<T: Any, K>(
   added: T,
   key_of: fn(T) -> read K,
   before: fn(K, K) -> Bool,
-  combined: fn(T, T) -> T,
+  combine: fn(edit T, take T),
+  outcome: Outcome<T>,
 ) {
   require is_order(before), ascends(front + back, key_of, before)
   require front.size == 0 or not before(key_of(added), key_of(front[front.size - 1]))
   require back.size == 0 or before(key_of(added), key_of(back[0]))
 
-  spec after = inserted(front + back, added, key_of, before, combined)
+  spec after = inserted(front + back, added, key_of, before, combine, outcome)
   claim if front.last() is some(last) and not before(key_of(last), key_of(added)) {
-    identical(after, front[..front.size - 1] + [folded(last, added, combined)] + back)
+    identical(after, front[..front.size - 1] + [combined(last, added, combine, outcome)] + back)
   } else {
     identical(after, front + [added] + back)
   }
@@ -109,13 +108,14 @@ pub proof fn keeps_ascending_batch<T: Any, K>(
   batch: [T],
   key_of: fn(T) -> read K,
   before: fn(K, K) -> Bool,
-  combined: fn(T, T) -> T,
+  combine: fn(edit T, take T),
+  outcome: Outcome<T>,
 ) {
   require is_order(before), ascends(batch, key_of, before)
   decreases batch.size
-  claim identical(one_by_one([], batch, key_of, before, combined), batch)
+  claim identical(one_by_one([], batch, key_of, before, combine, outcome), batch)
 
   if batch.size > 0 {
-    keeps_ascending_batch(batch[..batch.size - 1], key_of, before, combined)
+    keeps_ascending_batch(batch[..batch.size - 1], key_of, before, combine, outcome)
   }
 }

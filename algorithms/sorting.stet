@@ -1,4 +1,5 @@
 // Why a batch can be sorted before it's inserted. None of this is compiled.
+import ./combining { Outcome }
 import ./one_by_one { adds_their_keys, can_insert, inserted, one_by_one }
 import ./order { is_order }
 
@@ -9,14 +10,15 @@ pub proof fn sorting_changes_nothing<T: Any, K>(
   sorted: [T],
   key_of: fn(T) -> read K,
   before: fn(K, K) -> Bool,
-  combined: fn(T, T) -> T,
+  combine: fn(edit T, take T),
+  outcome: Outcome<T>,
 ) {
-  require can_insert(items, key_of, before, combined)
+  require can_insert(items, key_of, before, combine, outcome)
   require sorted.sorted((a, b) => before(key_of(a), key_of(b)))
   require keeps_ties(sorted, batch, (a, b) => before(key_of(a), key_of(b)))
   claim identical(
-    one_by_one(items, sorted, key_of, before, combined),
-    one_by_one(items, batch, key_of, before, combined),
+    one_by_one(items, sorted, key_of, before, combine, outcome),
+    one_by_one(items, batch, key_of, before, combine, outcome),
   )
 
   sources = sorted_positions(batch, batch.size, key_of, before)
@@ -24,7 +26,7 @@ pub proof fn sorting_changes_nothing<T: Any, K>(
   positions_are_sorted(batch, batch.size, key_of, before)
   keeps_ties_by_indexes(model, batch, sources, (a, b) => before(key_of(a), key_of(b)))
   stable_sorts_agree(sorted, model, batch, (a, b) => before(key_of(a), key_of(b)))
-  insertion_sort_changes_nothing(items, batch, batch.size, key_of, before, combined)
+  insertion_sort_changes_nothing(items, batch, batch.size, key_of, before, combine, outcome)
 }
 
 // An insertion sort of the first `count` positions of the batch.
@@ -89,24 +91,34 @@ proof fn insertion_sort_changes_nothing<T: Any, K>(
   count: Int,
   key_of: fn(T) -> read K,
   before: fn(K, K) -> Bool,
-  combined: fn(T, T) -> T,
+  combine: fn(edit T, take T),
+  outcome: Outcome<T>,
 ) {
-  require can_insert(items, key_of, before, combined), 0 <= count <= batch.size
+  require can_insert(items, key_of, before, combine, outcome), 0 <= count <= batch.size
   decreases count
 
   spec sorted = gathered(batch, sorted_positions(batch, count, key_of, before))
   claim identical(
-    one_by_one(items, sorted, key_of, before, combined),
-    one_by_one(items, batch[..count], key_of, before, combined),
+    one_by_one(items, sorted, key_of, before, combine, outcome),
+    one_by_one(items, batch[..count], key_of, before, combine, outcome),
   )
 
   if count > 0 {
     earlier = gathered(batch, sorted_positions(batch, count - 1, key_of, before))
     at = first_after(earlier, batch[count - 1], key_of, before)
-    insertion_sort_changes_nothing(items, batch, count - 1, key_of, before, combined)
+    insertion_sort_changes_nothing(items, batch, count - 1, key_of, before, combine, outcome)
     positions_are_sorted(batch, count - 1, key_of, before)
     prove identical(sorted, earlier[..at] + [batch[count - 1]] + earlier[at..])
-    can_wait(items, earlier[..at], batch[count - 1], earlier[at..], key_of, before, combined)
+    can_wait(
+      items,
+      earlier[..at],
+      batch[count - 1],
+      earlier[at..],
+      key_of,
+      before,
+      combine,
+      outcome,
+    )
   }
 }
 
@@ -118,33 +130,36 @@ proof fn can_wait<T: Any, K>(
   back: [T],
   key_of: fn(T) -> read K,
   before: fn(K, K) -> Bool,
-  combined: fn(T, T) -> T,
+  combine: fn(edit T, take T),
+  outcome: Outcome<T>,
 ) {
-  require can_insert(items, key_of, before, combined)
+  require can_insert(items, key_of, before, combine, outcome)
   require every later in back { before(key_of(added), key_of(later)) }
   decreases back.size
   claim identical(
-    one_by_one(items, front + [added] + back, key_of, before, combined),
+    one_by_one(items, front + [added] + back, key_of, before, combine, outcome),
     inserted(
-      one_by_one(items, front + back, key_of, before, combined),
+      one_by_one(items, front + back, key_of, before, combine, outcome),
       added,
       key_of,
       before,
-      combined,
+      combine,
+      outcome,
     ),
   )
 
   if back.last() is some(last) {
     rest = back[..back.size - 1]
-    can_wait(items, front, added, rest, key_of, before, combined)
-    adds_their_keys(items, front + rest, key_of, before, combined)
+    can_wait(items, front, added, rest, key_of, before, combine, outcome)
+    adds_their_keys(items, front + rest, key_of, before, combine, outcome)
     commute(
-      one_by_one(items, front + rest, key_of, before, combined),
+      one_by_one(items, front + rest, key_of, before, combine, outcome),
       added,
       last,
       key_of,
       before,
-      combined,
+      combine,
+      outcome,
     )
   }
 }
@@ -156,11 +171,26 @@ proof fn commute<T: Any, K>(
   high: T,
   key_of: fn(T) -> read K,
   before: fn(K, K) -> Bool,
-  combined: fn(T, T) -> T,
+  combine: fn(edit T, take T),
+  outcome: Outcome<T>,
 ) {
-  require can_insert(items, key_of, before, combined), before(key_of(low), key_of(high))
+  require can_insert(items, key_of, before, combine, outcome), before(key_of(low), key_of(high))
   claim identical(
-    inserted(inserted(items, low, key_of, before, combined), high, key_of, before, combined),
-    inserted(inserted(items, high, key_of, before, combined), low, key_of, before, combined),
+    inserted(
+      inserted(items, low, key_of, before, combine, outcome),
+      high,
+      key_of,
+      before,
+      combine,
+      outcome,
+    ),
+    inserted(
+      inserted(items, high, key_of, before, combine, outcome),
+      low,
+      key_of,
+      before,
+      combine,
+      outcome,
+    ),
   )
 }
