@@ -20,7 +20,7 @@ import ./algorithms/order_check { strictly_ascends }
 import ./algorithms/positions {
   are_positions, copy_except, marks, others, positions_where, splits_by_test,
 }
-import ./algorithms/room { Room, shrink_to_fit }
+import ./algorithms/room { Room, give_back_unused, shrink_to_fit }
 import ./algorithms/search
 import ./algorithms/shift { Arrival, admit, are_in_order, woven }
 import ./algorithms/sorting { sorting_changes_nothing }

@@ -1,12 +1,12 @@
 // Batch insertion into a strictly ascending list. Items are only moved, and never copied.
+//
+// `outcome` is only there for the claims, as algorithms/combining.stet explains. They wouldn't hold
+// for any but `merge_batch`'s default, so these functions have to stay private.
 
 part of flatsorted
 
 // Adds a batch to `items`. An item whose key is already there, or came earlier in the batch, is
 // folded into that one by `combine`, which mustn't change the key.
-//
-// `outcome` is only there for the claims, as algorithms/combining.stet explains. They wouldn't hold
-// for any but the default, so this has to stay private.
 fn merge_batch<T: Any, K>(
   edit items: List<T>,
   take batch: List<T>,
@@ -40,15 +40,41 @@ fn merge_batch<T: Any, K>(
 
   // The sort is stable, so tied items are combined in the order that they were given.
   batch.sort_with((a, b) => before(key_of(a), key_of(b)))
-
-  spec sorted = batch
   proof if is_valid {
-    sorting_changes_nothing(old items, old batch, sorted, key_of, before, combine, outcome)
+    sorting_changes_nothing(old items, old batch, batch, key_of, before, combine, outcome)
     adds_their_keys(old items, old batch, key_of, before, combine, outcome)
   }
 
-  // A first batch with nothing to combine can be the list itself.
-  if items.is_empty() and strictly_ascends(batch, key_of, before) {
+  if items.is_empty() {
+    start_with(edit items, batch, key_of, before, combine, outcome)
+  } else {
+    arrivals = place_batch(edit items, batch, key_of, before, combine, outcome)
+    admit(edit items, arrivals)
+  }
+}
+
+// Fills an empty list from a sorted batch. A first batch is often the only one, so it gets room for
+// just itself.
+fn start_with<T: Any, K>(
+  edit items: List<T>,
+  take batch: List<T>,
+  key_of: fn(T) -> read K,
+  before: fn(K, K) -> Bool,
+  combine: fn(edit T, take T),
+  outcome: Outcome<T>,
+) {
+  require items.size == 0
+
+  spec sorted = old batch
+  spec is_valid = can_insert(old items, key_of, before, combine, outcome)
+    and sorted.sorted((a, b) => before(key_of(a), key_of(b)))
+
+  claim if is_valid {
+    identical(items, one_by_one(old items, sorted, key_of, before, combine, outcome))
+  }
+
+  // With nothing to combine, the batch can be the list itself.
+  if strictly_ascends(batch, key_of, before) {
     proof if is_valid {
       keeps_ascending_batch(sorted, key_of, before, combine, outcome)
     }
@@ -58,23 +84,58 @@ fn merge_batch<T: Any, K>(
     return
   }
 
-  first = batch.first() else {
-    batch.drop_empty()
-    return
+  reserved = batch.size
+  items.reserve_exact(reserved)
+  for done, added in take batch {
+    invariant if is_valid {
+      identical(items, one_by_one(old items, sorted[..done], key_of, before, combine, outcome))
+    }
+
+    invariant if is_valid and done < sorted.size and items.size > 0 {
+      not before(key_of(sorted[done]), key_of(items[items.size - 1]))
+    }
+
+    proof if is_valid {
+      adds_their_keys(old items, sorted[..done], key_of, before, combine, outcome)
+      inserts_between(items, [], added, key_of, before, combine, outcome)
+    }
+
+    add_at_end(edit items, added, key_of, before, combine, outcome)
   }
 
-  // Nothing is shifted until every key's place is known, so keys that are already there move
-  // nothing. `place` is the number of stored keys that aren't after the one being added.
+  give_back_unused(edit items, reserved)
+}
+
+// Combines or appends each item of a sorted batch that can go in without shifting the stored ones,
+// and returns the others with their places. So keys that are already there move nothing.
+fn place_batch<T: Any, K>(
+  edit items: List<T>,
+  take batch: List<T>,
+  key_of: fn(T) -> read K,
+  before: fn(K, K) -> Bool,
+  combine: fn(edit T, take T),
+  outcome: Outcome<T>,
+) -> List<Arrival<T>> {
+  spec sorted = old batch
+  spec is_valid = can_insert(old items, key_of, before, combine, outcome)
+    and sorted.sorted((a, b) => before(key_of(a), key_of(b)))
+
+  claim are_in_order(result, items.size)
+  claim if is_valid {
+    identical(woven(items, result), one_by_one(old items, sorted, key_of, before, combine, outcome))
+  }
+
+  first = batch.first() else {
+    batch.drop_empty()
+    return []
+  }
+
+  // `place` is the number of stored keys that aren't after the one being added.
   stored = items.size
   var place = items.partition_point(item => not before(key_of(first), key_of(item)))
   var arrivals = List<Arrival<T>>()
-  batch_size = batch.size
-  stride = max(1, (stored - place) / batch_size)
-  if place < stored { arrivals.reserve(batch_size) }
-
-  // A first batch is often the only one, so it gets room for just itself. If it turns out to be
-  // mostly repeats, it gives the spare room back.
-  if stored == 0 { items.reserve_exact(batch_size) }
+  stride = max(1, (stored - place) / batch.size)
+  if place < stored { arrivals.reserve(batch.size) }
 
   for done, added in take batch {
     invariant place <= stored <= items.size and (place == stored or items.size == stored)
@@ -98,26 +159,18 @@ fn merge_batch<T: Any, K>(
       search.skip(items[..stored], place, stride, item => not before(key_of(added), key_of(item)))
     proof if is_valid {
       cut = place + items.size - stored
+      (front, back) = (woven(items[..cut], arrivals), items[cut..])
       adds_their_keys(old items, sorted[..done], key_of, before, combine, outcome)
-      prove identical(woven(items, arrivals), woven(items[..cut], arrivals) + items[cut..])
-      inserts_between(
-        woven(items[..cut], arrivals),
-        items[cut..],
-        added,
-        key_of,
-        before,
-        combine,
-        outcome,
-      )
+      prove identical(woven(items, arrivals), front + back)
+      inserts_between(front, back, added, key_of, before, combine, outcome)
     }
 
+    // The item can only tie with the one just ahead of it, which may be an arrival.
     if place == stored {
-      if edit items.last() is some(last) and not before(key_of(last), key_of(added)) {
-        call_combine(edit last, added, combine, outcome)
-      } else {
-        spec earlier = items
-        items.push(added)
-        prove identical(woven(items, arrivals), woven(earlier, arrivals) + [sorted[done]])
+      spec earlier = items
+      add_at_end(edit items, added, key_of, before, combine, outcome)
+      prove if items.size > earlier.size {
+        identical(woven(items, arrivals), woven(earlier, arrivals) + [sorted[done]])
       }
     } else if edit arrivals.last() is some(last) and last.place == place {
       if before(key_of(last.item), key_of(added)) {
@@ -132,6 +185,21 @@ fn merge_batch<T: Any, K>(
     }
   }
 
-  admit(edit items, arrivals)
-  if stored == 0 and items.size < batch_size / 2 { shrink_to_fit(edit items) }
+  arrivals
+}
+
+// Adds an item whose key isn't before any of the others.
+inline fn add_at_end<T: Any, K>(
+  edit items: List<T>,
+  take added: T,
+  key_of: fn(T) -> read K,
+  before: fn(K, K) -> Bool,
+  combine: fn(edit T, take T),
+  outcome: Outcome<T>,
+) {
+  if edit items.last() is some(last) and not before(key_of(last), key_of(added)) {
+    call_combine(edit last, added, combine, outcome)
+  } else {
+    items.push(added)
+  }
 }

@@ -6,7 +6,7 @@ must not panic
 import ./blocks
 import ./order { belongs_within, both_ascend, has_key, ties }
 import ./positions { are_positions, marks }
-import ./room { shrink_to_fit }
+import ./room { give_back_unused }
 import ./scan {
   finds_common_keys, finds_positions, scanned, skip_left, skip_right, split_at, swap_sides,
   take_first,
@@ -177,7 +177,7 @@ inline fn search_for_each<A: Any, B: Any, K, R: Any>(
   room = min(17 * made.size, small.size)
   made.reserve_exact(room - made.size)
   made = leapfrog(small, large, cut, large_cut, made, small_key, large_key, before, make)
-  if made.size < room / 2 { shrink_to_fit(edit made) }
+  give_back_unused(edit made, room)
   made
 }
 

@@ -1,4 +1,4 @@
-// Decides when a list that has lost items should give its spare room back.
+// Decides when a list should give its spare room back.
 
 must not panic
 
@@ -19,6 +19,14 @@ pub fn Room.give_back<T: Any>(edit self, edit items: List<T>) {
   if items.size > @peak / 2 { return }
   shrink_to_fit(edit items)
   @peak = items.size
+}
+
+// For a list that has just been filled, after room was reserved for as many items as might come.
+// Those that didn't come were never held, so they don't count towards a Room's `peak`.
+pub fn give_back_unused<T: Any>(edit items: List<T>, reserved: Int) {
+  claim identical(items, old items)
+
+  if items.size < reserved / 2 { shrink_to_fit(edit items) }
 }
 
 // Moves the items to a list with no spare room. std's own refuses items that must be finished.
