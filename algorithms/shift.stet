@@ -5,6 +5,14 @@ must not panic
 // About as many items as stay in the fastest cache while `shift_chunk` makes its passes over them.
 const chunk_size = 512
 
+// std's `insert` shifts a list about twice as fast as generic code can, and allocates nothing to do
+// it. So up to this many arrivals are inserted singly, though each then shifts the list again.
+const most_singly = 2
+
+// Where only a short tail has to move, allocating for the rounds costs more than a few more shifts.
+const short_tail = 64
+const most_singly_in_tail = 8
+
 // An item with a new key, which belongs just ahead of the stored item at `place`.
 pub data Arrival<T: Any> { place: Size, item: T }
 
@@ -33,8 +41,8 @@ pub fn admit<T: Any>(edit items: List<T>, take arrivals: List<Arrival<T>>) {
 
   claim if is_valid { identical(items, woven(old items, old arrivals)) }
 
-  // std shifts a list about twice as fast as generic code can, and allocates nothing to do it.
-  if arrivals.size > 8 or (arrivals.size > 2 and items.size - arrivals[0].place > 64) {
+  if arrivals.size > most_singly_in_tail
+      or (arrivals.size > most_singly and items.size - arrivals[0].place > short_tail) {
     admit_in_rounds(edit items, arrivals)
     return
   }
@@ -51,8 +59,10 @@ pub fn admit<T: Any>(edit items: List<T>, take arrivals: List<Arrival<T>>) {
   arrivals.drop_empty()
 }
 
-// `carried` has the items that belong from `at` on, ahead of the stored ones that are still there.
-// Each round puts them down, and lifts those that they replace and any arrivals among those.
+// An item can only be lifted out of the list if another is put in its place. So this works forward
+// from the first arrival, and `carried` has the items that belong from `at` on, ahead of the stored
+// ones that are still there. Each round puts those down, and `lifted` collects the items that they
+// replace and any arrivals among those, for the next round to carry.
 fn admit_in_rounds<T: Any>(edit items: List<T>, take arrivals: List<Arrival<T>>) {
   require arrivals.size > 0, every arrival in arrivals { arrival.place < items.size }
 
@@ -74,6 +84,8 @@ fn admit_in_rounds<T: Any>(edit items: List<T>, take arrivals: List<Arrival<T>>)
   proof if is_valid { stretch_is_shifted(old items, old arrivals, 0, 0, at) }
   proof if is_valid { arrival_is_placed(old items, old arrivals, 0) }
   carried.push(take first.item)
+
+  // Each pass is a round. There's always something to put down, so it moves `at` on.
   while at < stored {
     invariant next_place <= stored <= items.size and (carried.size > 0 or at >= stored)
     invariant every arrival in arrivals { arrival.place < stored }
@@ -87,11 +99,14 @@ fn admit_in_rounds<T: Any>(edit items: List<T>, take arrivals: List<Arrival<T>>)
 
     decreases stored - at
 
-    spec round_start = at
+    // The code doesn't need this, but as a `spec` value `stet add` couldn't see that the loop ends.
+    round_start = at
+
+    // If the next arrival is far off, one chunk does the work of many rounds.
     step = 4 * carried.size
     if step <= next_place - at {
-      room = max(step, min(chunk_size, next_place - at))
-      size = room - room % step
+      longest = max(step, min(chunk_size, next_place - at))
+      size = longest - longest % step
       proof if is_valid {
         stretch_is_shifted(old items, old arrivals, carried.size, at, at + size)
       }
@@ -100,6 +115,7 @@ fn admit_in_rounds<T: Any>(edit items: List<T>, take arrivals: List<Arrival<T>>)
       at += size
     }
 
+    // Put down each carried item in place of a stored one, until either kind runs out.
     while at < stored {
       invariant next_place <= stored <= items.size and round_start <= at
       invariant if at == round_start { carried.size > 0 } else { lifted.size > 0 }
@@ -112,6 +128,7 @@ fn admit_in_rounds<T: Any>(edit items: List<T>, take arrivals: List<Arrival<T>>)
 
       invariant if is_valid { is_settled(items, at, carried, lifted, old items, wanted) }
 
+      // The arrivals that belong ahead of this stored item are lifted first.
       while next_place <= at and arrivals.pop() is some(next) {
         invariant next_place <= stored and (at == round_start or lifted.size > 0)
         invariant arrivals.size == 0 or next_place < stored
@@ -139,6 +156,7 @@ fn admit_in_rounds<T: Any>(edit items: List<T>, take arrivals: List<Arrival<T>>)
       at += 1
     }
 
+    // If the stored items ran out, this is the last round, and the rest of its load is appended.
     while carried.pop() is some(item) {
       invariant stored <= items.size
         and (at == stored or (carried.size == 0 and items.size == stored))
@@ -157,6 +175,7 @@ fn admit_in_rounds<T: Any>(edit items: List<T>, take arrivals: List<Arrival<T>>)
     swap(edit carried, edit lifted)
   }
 
+  // What the last round lifted belongs at the very end.
   while carried.pop() is some(item) {
     invariant if is_valid { items.size + carried.size == wanted.size }
     invariant if is_valid {

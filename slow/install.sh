@@ -8,7 +8,11 @@ trap 'rm -rf "$work"' EXIT
 
 cp package.stet "$work"
 cd "$work"
-stet add "$package" local/flatsorted
+stet add "$package" local/flatsorted > added 2>&1 || { cat added; exit 1; }
+if grep -E 'may not terminate|could panic' added; then
+  echo "Every user would be given that warning."
+  exit 1
+fi
 
 # The claims leave out a `combine` or a test that has side effects, but it still has to build.
 cat > main.stet <<'END'
