@@ -22,8 +22,13 @@ const group_size = 64
 // A gallop's mispredicted branches take about as long as this many keys of a block.
 const gallop_cost = 8
 
-// From this size of the smaller side on, it pays to estimate the size of the result.
+// Each side may need one gallop just to reach the other, so that many aren't held against them.
+const free_gallops = 2
+
+// From this size of the smaller side on, it pays to estimate the size of the result. The sample is
+// the first of this many equal parts.
 const sampled_size = 1 << 16
+const sample_parts = 16
 
 // Calls `make` on each pair of items whose keys tie, in ascending order, and returns what it made.
 pub fn map_common<A: Any, B: Any, K, R: Any>(
@@ -164,9 +169,9 @@ inline fn search_for_each<A: Any, B: Any, K, R: Any>(
     return leapfrog(small, large, 0, 0, [], small_key, large_key, before, make)
   }
 
-  // A long result would be copied each time that it outgrew its list. So the first sixteenth is a
-  // sample, which says how much room to make.
-  cut = small.size / 16
+  // A long result would be copied each time that it outgrew its list. So the first part is a
+  // sample, and every part gets room for as many keys as that had, with one part to spare.
+  cut = small.size / sample_parts
   large_cut = large.partition_point(item => before(large_key(item), small_key(small[cut])))
   proof if both_ascend(small, large, small_key, large_key, before) {
     split_at(small, large, 0, 0, cut, large_cut, small_key, large_key, before)
@@ -174,10 +179,10 @@ inline fn search_for_each<A: Any, B: Any, K, R: Any>(
 
   var made =
     leapfrog(small[..cut], large[..large_cut], 0, 0, [], small_key, large_key, before, make)
-  room = min(17 * made.size, small.size)
-  made.reserve_exact(room - made.size)
+  reserved = min((sample_parts + 1) * made.size, small.size)
+  made.reserve_exact(reserved - made.size)
   made = leapfrog(small, large, cut, large_cut, made, small_key, large_key, before, make)
-  give_back_unused(edit made, room)
+  give_back_unused(edit made, reserved)
   made
 }
 
@@ -214,8 +219,9 @@ fn leapfrog<A: Any, B: Any, K, R: Any>(
 
   claim if is_valid { identical(result, wanted) }
 
-  // The gallops so far have earned their cost once `i` reaches `due`.
-  var i: Size = small_start, j: Size = large_start, due = small_start - 2 * gallop_cost
+  // `due` is how far `i` has to have come for the gallops so far to have been as quick as blocks.
+  // Each gallop adds its cost to that, so it starts behind `i` by the cost of the free ones.
+  var i: Size = small_start, j: Size = large_start, due = small_start - free_gallops * gallop_cost
   while i < small.size and j < large.size {
     invariant due <= gallop_cost * (i + j)  // So it can't overflow.
     invariant if is_valid {
@@ -229,8 +235,8 @@ fn leapfrog<A: Any, B: Any, K, R: Any>(
 
     decreases small.size + large.size - i - j
 
-    // A run of ties has a loop of its own, which keeps all that it needs in registers.
-    var is_behind = false
+    // A run of ties, and then one gallop. The ties have a `while` of their own, which the compiler
+    // can keep in registers and vectorize.
     while i < small.size and j < large.size {
       invariant if is_valid {
         identical(made + scanned(small, large, i, j, small_key, large_key, before, make), wanted)
@@ -240,32 +246,34 @@ fn leapfrog<A: Any, B: Any, K, R: Any>(
         belongs_within(large, j, large.size, small_key(small[i]), large_key, before)
       }
 
-      is_behind = before(small_key(small[i]), large_key(large[j]))
-      if is_behind or before(large_key(large[j]), small_key(small[i])) { break }
+      a = small_key(small[i])
+      b = large_key(large[j])
+      if before(a, b) {
+        next = catch_up(small, i + 1, item => before(small_key(item), b))
+        proof if is_valid {
+          skip_left(small, large, i, j, next, small_key, large_key, before)
+        }
+
+        i = next
+        break
+      }
+
+      if before(b, a) {
+        next = catch_up(large, j + 1, item => before(large_key(item), a))
+        proof if is_valid {
+          skip_right(small, large, i, j, next, small_key, large_key, before)
+        }
+
+        j = next
+        break
+      }
+
       made.push(make(i, j))
       i += 1
       j += 1
     }
 
-    if i >= small.size or j >= large.size { break }
-    a = small_key(small[i])
-    b = large_key(large[j])
-    if is_behind {
-      next = catch_up(small, i + 1, item => before(small_key(item), b))
-      proof if is_valid {
-        skip_left(small, large, i, j, next, small_key, large_key, before)
-      }
-
-      i = next
-    } else {
-      next = catch_up(large, j + 1, item => before(large_key(item), a))
-      proof if is_valid {
-        skip_right(small, large, i, j, next, small_key, large_key, before)
-      }
-
-      j = next
-    }
-
+    // A long run earns at most a block's worth of credit, so blocks take over soon after it ends.
     due = max(due, i - blocks.block_size) + gallop_cost
     if due > i and blocks.has_block(small[i..], large[j..], small_key, large_key, before) {
       (longer, small_end, large_end) =
@@ -273,7 +281,7 @@ fn leapfrog<A: Any, B: Any, K, R: Any>(
       made = longer
       i = small_end
       j = large_end
-      due = i - 2 * gallop_cost
+      due = i - free_gallops * gallop_cost
     }
   }
 
