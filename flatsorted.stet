@@ -9,11 +9,11 @@ pub module
 
 must not panic
 
-import ./algorithms/combining { Outcome, call_combine }
+import ./algorithms/combining { Outcome, call_combine, with_batch }
 import ./algorithms/extract
 import ./algorithms/intersect
 import ./algorithms/one_by_one {
-  adds_their_keys, can_insert, inserts_between, keeps_ascending_batch, one_by_one,
+  adds_their_keys, can_insert, inserts_between, keeps_ascending_batch,
 }
 import ./algorithms/order { ascends, has_key, is_order, ties }
 import ./algorithms/order_check { strictly_ascends }

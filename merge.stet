@@ -18,7 +18,7 @@ fn merge_batch<T: Any, K>(
   spec is_valid = can_insert(old items, key_of, before, combine, outcome)
 
   claim if is_valid {
-    identical(items, one_by_one(old items, old batch, key_of, before, combine, outcome))
+    identical(items, with_batch(old items, old batch, key_of, before, combine, outcome))
   }
 
   claim if is_valid { ascends(items, key_of, before) }
@@ -70,7 +70,7 @@ fn start_with<T: Any, K>(
     and sorted.sorted((a, b) => before(key_of(a), key_of(b)))
 
   claim if is_valid {
-    identical(items, one_by_one(old items, sorted, key_of, before, combine, outcome))
+    identical(items, with_batch(old items, sorted, key_of, before, combine, outcome))
   }
 
   // With nothing to combine, the batch can be the list itself.
@@ -88,7 +88,7 @@ fn start_with<T: Any, K>(
   items.reserve_exact(reserved)
   for done, added in take batch {
     invariant if is_valid {
-      identical(items, one_by_one(old items, sorted[..done], key_of, before, combine, outcome))
+      identical(items, with_batch(old items, sorted[..done], key_of, before, combine, outcome))
     }
 
     invariant if is_valid and done < sorted.size and items.size > 0 {
@@ -122,7 +122,7 @@ fn place_batch<T: Any, K>(
 
   claim are_in_order(result, items.size)
   claim if is_valid {
-    identical(woven(items, result), one_by_one(old items, sorted, key_of, before, combine, outcome))
+    identical(woven(items, result), with_batch(old items, sorted, key_of, before, combine, outcome))
   }
 
   first = batch.first() else {
@@ -144,7 +144,7 @@ fn place_batch<T: Any, K>(
     invariant if is_valid {
       identical(
         woven(items, arrivals),
-        one_by_one(old items, sorted[..done], key_of, before, combine, outcome),
+        with_batch(old items, sorted[..done], key_of, before, combine, outcome),
       )
     }
 

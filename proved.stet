@@ -38,8 +38,7 @@
 // - Giving up a map: `into_entries`.
 // - Asking once:
 //     laws/changes.stet: asked_of_map, asked_of_set
-import ./algorithms/combining { combined, outcome }
-import ./algorithms/one_by_one { one_by_one }
+import ./algorithms/one_by_one { one_by_one, opaque_call }
 import ./algorithms/order { ascends }
 import ./flatsorted { Entry, FlatMap, FlatSet }
 

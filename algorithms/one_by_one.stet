@@ -1,6 +1,6 @@
 // The plain insertions that a batch is proved to agree with, and lemmas for proving that. None of
-// this is compiled.
-import ./combining { Outcome, combined }
+// this is compiled. `merged` gives what a stored item becomes when a tied one is added.
+import ./combining { Outcome, combined, with_batch, with_item }
 import ./order { ascends, has_key, is_order, ties }
 
 // Walks past the smaller keys, and then either combines the item or puts it in.
@@ -9,15 +9,21 @@ pub spec fn inserted<T: Any, K>(
   added: T,
   key_of: fn(T) -> read K,
   before: fn(K, K) -> Bool,
-  combine: fn(edit T, take T),
-  outcome: Outcome<T>,
+  merged: fn(T, T) -> T,
 ) -> [T] {
   at = items.find_where(item => not before(key_of(item), key_of(added))) else items.size
   if at < items.size and ties(key_of(items[at]), key_of(added), before) {
-    items.with_item_at(at, combined(items[at], added, combine, outcome))
+    items.with_item_at(at, opaque_call(items[at], added, merged))
   } else {
     items[..at] + [added] + items[at..]
   }
+}
+
+// This keeps the lemmas from looking into a user's function, which may not return.
+pub spec fn opaque_call<T: Any>(stored: T, added: T, merged: fn(T, T) -> T) -> T {
+  opaque
+
+  merged(stored, added)
 }
 
 // Inserts each item of the batch in turn.
@@ -26,14 +32,13 @@ pub spec fn one_by_one<T: Any, K>(
   batch: [T],
   key_of: fn(T) -> read K,
   before: fn(K, K) -> Bool,
-  combine: fn(edit T, take T),
-  outcome: Outcome<T>,
+  merged: fn(T, T) -> T,
 ) -> [T] {
   decreases batch.size
 
   last = batch.last() else return items
-  earlier = one_by_one(items, batch[..batch.size - 1], key_of, before, combine, outcome)
-  inserted(earlier, last, key_of, before, combine, outcome)
+  earlier = one_by_one(items, batch[..batch.size - 1], key_of, before, merged)
+  inserted(earlier, last, key_of, before, merged)
 }
 
 // What a batch's claims assume: `before` is a valid order, the items ascend by it, and combining
@@ -64,7 +69,7 @@ pub proof fn adds_their_keys<T: Any, K>(
   require can_insert(items, key_of, before, combine, outcome)
   decreases batch.size
 
-  spec after = one_by_one(items, batch, key_of, before, combine, outcome)
+  spec after = with_batch(items, batch, key_of, before, combine, outcome)
   claim ascends(after, key_of, before)
   claim every key: K {
     has_key(after, key, key_of, before)
@@ -95,7 +100,7 @@ pub proof fn inserts_between<T: Any, K>(
   require front.size == 0 or not before(key_of(added), key_of(front[front.size - 1]))
   require back.size == 0 or before(key_of(added), key_of(back[0]))
 
-  spec after = inserted(front + back, added, key_of, before, combine, outcome)
+  spec after = with_item(front + back, added, key_of, before, combine, outcome)
   claim if front.last() is some(last) and not before(key_of(last), key_of(added)) {
     identical(after, front[..front.size - 1] + [combined(last, added, combine, outcome)] + back)
   } else {
@@ -113,7 +118,7 @@ pub proof fn keeps_ascending_batch<T: Any, K>(
 ) {
   require is_order(before), ascends(batch, key_of, before)
   decreases batch.size
-  claim identical(one_by_one([], batch, key_of, before, combine, outcome), batch)
+  claim identical(with_batch([], batch, key_of, before, combine, outcome), batch)
 
   if batch.size > 0 {
     keeps_ascending_batch(batch[..batch.size - 1], key_of, before, combine, outcome)

@@ -1,6 +1,6 @@
 // Why a batch can be sorted before it's inserted. None of this is compiled.
-import ./combining { Outcome }
-import ./one_by_one { adds_their_keys, can_insert, inserted, one_by_one }
+import ./combining { Outcome, with_batch, with_item }
+import ./one_by_one { adds_their_keys, can_insert }
 import ./order { is_order }
 
 // A stable sort of the batch doesn't change what inserting it one by one gives.
@@ -17,8 +17,8 @@ pub proof fn sorting_changes_nothing<T: Any, K>(
   require sorted.sorted((a, b) => before(key_of(a), key_of(b)))
   require keeps_ties(sorted, batch, (a, b) => before(key_of(a), key_of(b)))
   claim identical(
-    one_by_one(items, sorted, key_of, before, combine, outcome),
-    one_by_one(items, batch, key_of, before, combine, outcome),
+    with_batch(items, sorted, key_of, before, combine, outcome),
+    with_batch(items, batch, key_of, before, combine, outcome),
   )
 
   sources = sorted_positions(batch, batch.size, key_of, before)
@@ -99,8 +99,8 @@ proof fn insertion_sort_changes_nothing<T: Any, K>(
 
   spec sorted = gathered(batch, sorted_positions(batch, count, key_of, before))
   claim identical(
-    one_by_one(items, sorted, key_of, before, combine, outcome),
-    one_by_one(items, batch[..count], key_of, before, combine, outcome),
+    with_batch(items, sorted, key_of, before, combine, outcome),
+    with_batch(items, batch[..count], key_of, before, combine, outcome),
   )
 
   if count > 0 {
@@ -137,9 +137,9 @@ proof fn can_wait<T: Any, K>(
   require every later in back { before(key_of(added), key_of(later)) }
   decreases back.size
   claim identical(
-    one_by_one(items, front + [added] + back, key_of, before, combine, outcome),
-    inserted(
-      one_by_one(items, front + back, key_of, before, combine, outcome),
+    with_batch(items, front + [added] + back, key_of, before, combine, outcome),
+    with_item(
+      with_batch(items, front + back, key_of, before, combine, outcome),
       added,
       key_of,
       before,
@@ -153,7 +153,7 @@ proof fn can_wait<T: Any, K>(
     can_wait(items, front, added, rest, key_of, before, combine, outcome)
     adds_their_keys(items, front + rest, key_of, before, combine, outcome)
     commute(
-      one_by_one(items, front + rest, key_of, before, combine, outcome),
+      with_batch(items, front + rest, key_of, before, combine, outcome),
       added,
       last,
       key_of,
@@ -176,16 +176,16 @@ proof fn commute<T: Any, K>(
 ) {
   require can_insert(items, key_of, before, combine, outcome), before(key_of(low), key_of(high))
   claim identical(
-    inserted(
-      inserted(items, low, key_of, before, combine, outcome),
+    with_item(
+      with_item(items, low, key_of, before, combine, outcome),
       high,
       key_of,
       before,
       combine,
       outcome,
     ),
-    inserted(
-      inserted(items, high, key_of, before, combine, outcome),
+    with_item(
+      with_item(items, high, key_of, before, combine, outcome),
       low,
       key_of,
       before,

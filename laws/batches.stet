@@ -59,7 +59,8 @@ fn map_at_once(map: FlatMap<Key, Int>, batch: List<Entry<Key, Int>>) -> FlatMap<
 
   var grown = copy map
   grown.insert_batch(batch, by_rank)
-  proof unfold combined
+  proof unfold opaque_call
+  prove if map.is_ascending(by_rank) { grown.is_ascending(by_rank) }  // This shortens the search.
   grown
 }
 
@@ -83,7 +84,8 @@ fn subtract_at_once(map: FlatMap<Key, Int>, batch: List<Entry<Key, Int>>) -> Fla
 
   var grown = copy map
   grown.insert_batch_with(batch, by_rank, subtract)
-  proof unfold combined
+  proof unfold opaque_call
+  prove if map.is_ascending(by_rank) { grown.is_ascending(by_rank) }  // This shortens the search.
   grown
 }
 
@@ -108,11 +110,8 @@ fn set_at_once(set: FlatSet<Key>, batch: List<Key>) -> FlatSet<Key> {
 
   var grown = copy set
   grown.insert_batch(batch, by_rank)
-  proof unfold combined
-  prove every a: Key {
-    every b: Key { identical(combined(a, b, keep_stored, outcome), a) }
-  }
-
+  proof unfold opaque_call
+  prove if set.is_ascending(by_rank) { grown.is_ascending(by_rank) }  // This shortens the search.
   grown
 }
 
@@ -134,30 +133,31 @@ fn set_in_turn(set: FlatSet<Key>, batch: [Key]) -> FlatSet<Key> {
 // ---- What both sides are proved to give
 
 inline spec fn replaced(entries: [Entry<Key, Int>], batch: [Entry<Key, Int>]) -> [Entry<Key, Int>] {
-  one_by_one(entries, batch, entry => entry.key, by_rank, replace_value, outcome)
+  one_by_one(entries, batch, entry => entry.key, by_rank, (a, b) => Entry {
+    key: a.key,
+    value: b.value,
+  })
 }
 
 inline spec fn subtracted(
   entries: [Entry<Key, Int>],
   batch: [Entry<Key, Int>],
 ) -> [Entry<Key, Int>] {
-  one_by_one(entries, batch, entry => entry.key, by_rank, subtract_value, outcome)
+  one_by_one(entries, batch, entry => entry.key, by_rank, (a, b) => Entry {
+    key: a.key,
+    value: after_subtracting(a.value, b.value),
+  })
 }
 
 inline spec fn united(keys: [Key], batch: [Key]) -> [Key] {
-  one_by_one(keys, batch, key => key, by_rank, keep_stored, outcome)
+  one_by_one(keys, batch, key => key, by_rank, (a, _) => a)
 }
 
-// These are the three `combine`s, as they act on whole entries.
-fn replace_value(edit stored: Entry<Key, Int>, added: Entry<Key, Int>) {
-  stored.value = added.value
+fn after_subtracting(stored: Int, added: Int) -> Int {
+  var value = stored
+  subtract(edit value, added)
+  value
 }
-
-fn subtract_value(edit stored: Entry<Key, Int>, added: Entry<Key, Int>) {
-  subtract(edit stored.value, added.value)
-}
-
-fn keep_stored(edit _stored: Key, _added: Key) {}
 
 // ---- Lemmas
 
