@@ -111,7 +111,6 @@ fn set_at_once(set: FlatSet<Key>, batch: List<Key>) -> FlatSet<Key> {
   var grown = copy set
   grown.insert_batch(batch, by_rank)
   proof unfold opaque_call
-  prove if set.is_ascending(by_rank) { grown.is_ascending(by_rank) }  // This shortens the search.
   grown
 }
 
