@@ -48,8 +48,7 @@ fn merge_batch<T: Any, K>(
   if items.is_empty() {
     start_with(edit items, batch, key_of, before, combine, outcome)
   } else {
-    arrivals = place_batch(edit items, batch, key_of, before, combine, outcome)
-    admit(edit items, arrivals)
+    place_batch(edit items, batch, key_of, before, combine, outcome)
   }
 }
 
@@ -106,8 +105,8 @@ fn start_with<T: Any, K>(
   give_back_unused(edit items, reserved)
 }
 
-// Combines or appends each item of a sorted batch that can go in without shifting the stored ones,
-// and returns the others with their places. So keys that are already there move nothing.
+// Adds a sorted batch to a list that has items. Each item is combined, appended, or set aside as an
+// arrival. Nothing is shifted until every place is known, so keys that are there move nothing.
 fn place_batch<T: Any, K>(
   edit items: List<T>,
   take batch: List<T>,
@@ -115,19 +114,18 @@ fn place_batch<T: Any, K>(
   before: fn(K, K) -> Bool,
   combine: fn(edit T, take T),
   outcome: Outcome<T>,
-) -> List<Arrival<T>> {
+) {
   spec sorted = old batch
   spec is_valid = can_insert(old items, key_of, before, combine, outcome)
     and sorted.sorted((a, b) => before(key_of(a), key_of(b)))
 
-  claim are_in_order(result, items.size)
   claim if is_valid {
-    identical(woven(items, result), with_batch(old items, sorted, key_of, before, combine, outcome))
+    identical(items, with_batch(old items, sorted, key_of, before, combine, outcome))
   }
 
   first = batch.first() else {
     batch.drop_empty()
-    return []
+    return
   }
 
   // `place` is the number of stored keys that aren't after the one being added.
@@ -185,7 +183,9 @@ fn place_batch<T: Any, K>(
     }
   }
 
-  arrivals
+  // This has to be beside the loop, whose invariants meet its `require`. A claim couldn't, since
+  // `stet add` also tries a `combine` with side effects, and the claims leave those out.
+  admit(edit items, arrivals)
 }
 
 // Adds an item whose key isn't before any of the others.
