@@ -4,7 +4,7 @@ This Stet package has a sorted map, `FlatMap`, and a sorted set, `FlatSet`, for 
 A search engine could use it to intersect lists of document numbers, and a weather station to pull out the readings between two times.
 
 ## Getting started
-Run `stet add PATH/TO/THIS/FOLDER local/flatsorted` in your project. **The first one takes a few minutes,** because Stet proves again that the package never panics. Then this program runs as shown:
+Run `stet add PATH/TO/THIS/FOLDER local/flatsorted` in your project. The first one proves again that the package never panics. That takes some seconds for this version, and took minutes for earlier ones. Then this program runs as shown:
 
 ```stet
 import local/flatsorted { Entry, FlatMap, FlatSet }
@@ -221,4 +221,4 @@ flatsorted.stet and its parts are the package, and algorithms/ has the searches 
 | refused.sh, ignorable.sh | Programs that could lose something are refused, and only an insertion's or a removal's result may be ignored. |
 | readme.sh | The example above prints what this page says. |
 
-slow/install.sh adds the package to a new project and builds with it. `stet test` doesn't run that one, so run it from this folder after changing a claim.
+slow/install.sh adds the package to a new project and builds with it. `stet test` doesn't run that one, so run it from this folder after changing a claim or a loop. If a guard or the end of a loop can only be shown from the claims, a user's first `stet add` takes minutes, or fails.
