@@ -96,7 +96,6 @@ fn start_with<T: Any, K>(
 
     proof if is_valid {
       adds_their_keys(old items, sorted[..done], key_of, before, combine, outcome)
-      inserts_between(items, [], added, key_of, before, combine, outcome)
     }
 
     add_at_end(edit items, added, key_of, before, combine, outcome)
