@@ -4,7 +4,9 @@ This Stet package has a sorted map, `FlatMap`, and a sorted set, `FlatSet`, for 
 A search engine could use it to intersect lists of document numbers, and a weather station to pull out the readings between two times.
 
 ## Getting started
-Run `stet add PATH/TO/THIS/FOLDER local/flatsorted` in your project. The first one proves again that the package never panics. That takes some seconds for this version, and took minutes for earlier ones. Then this program runs as shown:
+Run `stet add PATH/TO/THIS/FOLDER local/flatsorted` in your project. The first one proves again that the package never panics, which takes some seconds. Proving its other claims too, by `stet prove deps`, is optional and takes minutes.
+
+This program then runs as shown:
 
 ```stet
 import local/flatsorted { Entry, FlatMap, FlatSet }
