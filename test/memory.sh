@@ -4,5 +4,5 @@ set -e
 work=$(mktemp -d)
 trap 'rm -rf "$work"' EXIT
 
-stet build test/programs/memory.stet -o "$work/memory"
+stet build tests/programs/memory.stet -o "$work/memory"
 "$work/memory"
